@@ -1,0 +1,19 @@
+# Notes
+
+## Open questions
+- **Must every transaction that touched a suspect region be dropped?** SPEC.md says "only if", and
+  also "just the transactions that the bad bytes influenced". So the fewest are dropped: those that
+  read a byte which the repaired history doesn't have there. One that read the region before the
+  scribble, read only its good bytes or only wrote to it survives.
+- **Is a region suspect if the process died before it was audited?** It's taken to be. The scribble
+  died with the process, but what it influenced is in the log, so the next start drops that too.
+
+## Rules that must always hold
+1. A page that fails its audit never reaches the data file.
+2. A proper write never hides a scribble, and never makes a good page look bad.
+3. An order is dropped only if it touched a suspect region or something that a dropped order wrote.
+4. After a repair nothing is left of the bad bytes: the pages are just what the surviving orders
+   would have made by themselves.
+5. Every other order that was reported as committed survives, whole, even if the power fails or the
+   repair itself is killed.
+6. A dropped order stays on the list until it's reentered or dismissed, and is never reentered twice.
