@@ -1,0 +1,75 @@
+// A page, and the checksums that show whether anything but a proper write has changed it.
+//
+// A page has the same 4,096 bytes in memory as on disk: 60 regions of 64 bytes, then a CRC-32C for
+// each region, then the page's number and a mark. So the checksums that a proper write made are the
+// ones that are saved, and they're never worked out again from bytes that may have gone bad.
+import crc
+
+pub const region_size = 64
+pub const regions_per_page = 60
+pub const usable_size = regions_per_page * region_size
+pub const image_size = 4096
+
+const checksums_at = usable_size
+const trailer_at = checksums_at + 4 * regions_per_page
+const mark = "stray page 1"
+
+pub type PageNumber = u32
+pub type RegionIndex = Int where 0 <= it < regions_per_page
+pub type Image = List<u8> where it.size == image_size
+
+pub type Page { pub readonly image: Image }
+
+// Returns whether a region's bytes match its checksum.
+pub fn region_passes(image: [u8], index: RegionIndex) -> Bool {
+  require image.size == image_size
+
+  start = index * region_size
+  crc.crc32c(0, image[start..start + region_size]) == image.load_le32(checksums_at + 4 * index)
+}
+
+pub fn passes_audit(image: [u8]) -> Bool {
+  image.size == image_size and every index in 0..regions_per_page { region_passes(image, index) }
+}
+
+fn trailer(number: PageNumber) -> List<u8> { concat([number.le_bytes(), mark]) }
+
+// Returns a page of zeros.
+pub fn Page.blank(number: PageNumber) -> Page {
+  var image = List.filled(usable_size, u8(0))
+  checksum = crc.crc32c(0, image[..region_size])
+  for _ in 0..regions_per_page { image.put_le32(checksum) }
+  image.append(trailer(number))
+
+  Page { image }
+}
+
+// Returns none if the bytes are damaged, or are those of another page.
+pub fn Page.from_image(take image: List<u8>, number: PageNumber) -> Page? {
+  if not passes_audit(image) or image[trailer_at..] != trailer(number) { return none }
+  Page { image }
+}
+
+pub fn Page.region(self, index: RegionIndex) -> [u8] {
+  @image[index * region_size..(index + 1) * region_size]
+}
+
+pub fn Page.is_sound_at(self, index: RegionIndex) -> Bool { region_passes(@image, index) }
+
+// The proper way to change a page. The caller has to audit the region first, since a new checksum
+// would vouch for any stray bytes in it.
+pub fn Page.write(edit self, index: RegionIndex, start: Size, bytes: [u8]) {
+  require start + bytes.size <= region_size
+
+  at = index * region_size + start
+  @image[at..at + bytes.size].copy_from(bytes)
+  checksum = crc.crc32c(0, @region(index))
+  @image.store_le32(checksums_at + 4 * index, checksum)
+}
+
+// Plays the bug: changes bytes, and leaves the checksums as they were.
+pub fn Page.scribble(edit self, offset: Size, bytes: [u8]) {
+  require offset + bytes.size <= usable_size
+
+  @image[offset..offset + bytes.size].copy_from(bytes)
+}
