@@ -1,4 +1,44 @@
 // stray: a pager that detects stray writes, and undoes just the orders that they influenced.
+import cli
+import io
+import ./data_file { PageCount }
 import ./page
+import ./store
 
-fn main() { Console.print("a page holds {page.usable_size} bytes") }
+// A storage engine that detects stray writes to its pages, and undoes what they influenced.
+type Command =
+  | create(folder: cli.File, Create)  // make a store of zeroed pages
+  | dump(folder: cli.File)            // audit the data file, and print each number that isn't 0
+
+data Create {
+  pages: PageCount = 256,  // how many pages it has
+}
+
+Command is cli.Cli
+Create is cli.Cli { pages as "--pages N" }
+
+fn dump(folder: Path) {
+  _lock = store.lock(folder)
+  file = data_file.open(store.data_path(folder))
+  for number in 0..file.page_count {
+    saved = file.read(u32(number))
+    for offset in 0..page.usable_size by 8 {
+      value = Int.wrap(saved.image.load_le64(offset))
+      if value != 0 { Console.print("{number}:{offset} = {value}") }
+    }
+  }
+}
+
+fn perform(command: Command) {
+  match command {
+    :create(folder, options) => store.create(folder.path(), options.pages)
+    :dump(folder) => dump(folder.path())
+  }
+}
+
+fn main() -> u8 {
+  command = cli.read<Command>("stray") catch e { return cli.report(e) }
+  perform(command) catch e { return io.report(1, "stray: {e}") }
+
+  0
+}

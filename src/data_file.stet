@@ -1,0 +1,38 @@
+// The data file, which is the pages' images one after another. Its size is fixed when it's made.
+import io
+import ./page { Page, PageNumber, image_size }
+
+pub type PageCount = Int where 1 <= it <= 1 << 32
+
+pub type DataFileError = wrong_size | damaged_page(PageNumber)
+
+pub DataFileError is Shown {
+  fn text(self) -> LogLine {
+    match self {
+      :wrong_size => "the data file is damaged: it isn't a whole number of pages"
+      :damaged_page(number) => "the data file is damaged: page {number} fails its audit"
+    }
+  }
+}
+
+pub type DataFile { file: io.File, pub readonly page_count: PageCount }
+
+// Every block is written here, so a later checkpoint only overwrites blocks that the disk has.
+pub fn create(path: Path, page_count: PageCount) {
+  io.save_with(path, add => for number in 0..page_count { add(Page.blank(u32(number)).image) })
+}
+
+pub fn open(path: Path) -> DataFile {
+  file = io.open_to_write(path, create: false)
+  size = file.size()
+  if size % image_size != 0 { fail DataFileError.wrong_size }
+  page_count = PageCount.of(size / image_size) else fail DataFileError.wrong_size
+
+  DataFile { file, page_count }
+}
+
+pub fn DataFile.read(self, number: PageNumber) -> Page {
+  image = @file.read_exact(Int(number) * image_size, image_size)
+    else fail DataFileError.damaged_page(number)
+  Page.from_image(image, number) else fail DataFileError.damaged_page(number)
+}

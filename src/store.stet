@@ -1,0 +1,42 @@
+// The folder that holds a store's files.
+import file_changes
+import io
+import ./data_file { PageCount }
+
+pub type StoreError = missing | exists | in_use
+
+pub StoreError is Shown {
+  fn text(self) -> LogLine {
+    match self {
+      :missing => "there's no store in that folder"
+      :exists => "that folder already has a store"
+      :in_use => "the store is in use"
+    }
+  }
+}
+
+pub fn data_path(folder: Path) -> Path { "{folder}/pages.db" }
+
+fn lock_folder(folder: Path) -> io.Lock {
+  io.lock("{folder}/", 0s) catch e {
+    if e.reason is :busy { fail StoreError.in_use }
+    fail e
+  }
+}
+
+pub fn create(folder: Path, page_count: PageCount) {
+  io.make_folders(folder)
+  _lock = lock_folder(folder)
+  if io.exists(data_path(folder)) { fail StoreError.exists }
+
+  data_file.create(data_path(folder), page_count)
+}
+
+// Keeps other processes out until the result is dropped, and clears away what a killed one left.
+pub fn lock(folder: Path) -> io.Lock {
+  if not io.exists(data_path(folder)) { fail StoreError.missing }
+  held = lock_folder(folder)
+  _ = file_changes.remove_temps(folder)
+
+  held
+}
