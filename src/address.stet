@@ -1,0 +1,28 @@
+// Ways to name bytes in the store.
+import ./page { PageNumber, RegionIndex, region_size, usable_size }
+
+// A run of bytes in one page, as a caller names it.
+pub data Span { page: PageNumber, offset: Size, size: Size }
+  where size >= 1 and offset + size <= usable_size
+
+pub data RegionId { page: PageNumber, index: RegionIndex }
+
+pub RegionId is Shown {
+  fn text(self) -> Text {
+    first = @index * region_size
+    "{@page}:{first}-{first + region_size - 1}"
+  }
+}
+
+// Some bytes of one region, which a transaction read or wrote.
+pub data Patch { region: RegionId, start: Size, bytes: List<u8> }
+  where start + bytes.size <= region_size
+
+// Calls `visit` with each region that the span touches, and the range that it covers there.
+pub fn Span.each_region(self, visit: fn(RegionId, Size, Size)) {
+  end = @offset + @size
+  for index in @offset / region_size..end.ceil_div(region_size) {
+    base = index * region_size
+    visit(RegionId { page: @page, index }, max(@offset - base, 0), min(end - base, region_size))
+  }
+}

@@ -1,0 +1,63 @@
+// The pages that are in memory, where a stray write can reach them.
+import ./address { Patch, RegionId, Span }
+import ./page { Page, PageNumber, regions_per_page }
+
+pub type Cache {
+  pub readonly pages: Map<PageNumber, Page> = Map(),
+  // The pages that have had a proper write since the last checkpoint.
+  pub readonly dirty: Set<PageNumber> = Set(),
+}
+
+pub fn Cache.new() -> Cache { Cache {} }
+
+pub fn Cache.add(edit self, number: PageNumber, take loaded: Page) {
+  require not @pages.has(number)
+
+  @pages[number] = loaded
+}
+
+pub fn Cache.page(self, number: PageNumber) -> read Page {
+  @pages.get(number) else panic("a page is loaded before it's used")
+}
+
+fn Cache.page_to_edit(edit self, number: PageNumber) -> edit Page {
+  @pages.get(number) else panic("a page is loaded before it's used")
+}
+
+pub fn Cache.region(self, id: RegionId) -> [u8] { @page(id.page).region(id.index) }
+
+// Makes all of the writes, or makes none and returns false if one is to a damaged region.
+pub fn Cache.apply(edit self, writes: [Patch]) -> Bool {
+  if not writes.all(write => @page(write.region.page).is_sound_at(write.region.index)) {
+    return false
+  }
+
+  for write in writes {
+    @page_to_edit(write.region.page).write(write.region.index, write.start, write.bytes)
+    @dirty.add(write.region.page)
+  }
+
+  true
+}
+
+pub fn Cache.scribble(edit self, span: Span, bytes: [u8]) {
+  require bytes.size == span.size
+
+  @page_to_edit(span.page).scribble(span.offset, bytes)
+}
+
+// Returns the regions that don't match their checksums. It covers clean pages too, since an order
+// may have carried their bad bytes to a dirty one.
+pub fn Cache.audit(self) -> List<RegionId> {
+  var suspects = List<RegionId>()
+  for number, held in @pages {
+    for index in 0..regions_per_page {
+      if not held.is_sound_at(index) { suspects.push(RegionId { page: number, index }) }
+    }
+  }
+
+  suspects.sort_by(region => region.page)
+  suspects
+}
+
+pub fn Cache.mark_saved(edit self) { @dirty.clear() }
