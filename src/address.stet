@@ -1,4 +1,5 @@
 // Ways to name bytes in the store.
+import bytes { Bytes }
 import ./page { PageNumber, RegionIndex, region_size, usable_size }
 
 // A run of bytes in one page, as a caller names it.
@@ -6,6 +7,8 @@ pub data Span { page: PageNumber, offset: Size, size: Size }
   where size >= 1 and offset + size <= usable_size
 
 pub data RegionId { page: PageNumber, index: RegionIndex }
+
+pub RegionId is Bytes
 
 pub RegionId is Shown {
   fn text(self) -> Text {

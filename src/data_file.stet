@@ -36,3 +36,13 @@ pub fn DataFile.read(self, number: PageNumber) -> Page {
     else fail DataFileError.damaged_page(number)
   Page.from_image(image, number) else fail DataFileError.damaged_page(number)
 }
+
+// Writes these of the pages in place, and syncs them. A crash can tear any of them, so the caller
+// has to have a durable copy.
+pub fn DataFile.save(self, numbers: [PageNumber], pages: Map<PageNumber, Page>) {
+  for number in numbers {
+    @file.write_at(Int(number) * image_size, pages[number].audited_image())
+  }
+
+  @file.sync()
+}

@@ -2,6 +2,7 @@
 import cli
 import io
 import ./data_file { PageCount }
+import ./engine
 import ./page
 import ./store
 
@@ -18,15 +19,12 @@ Command is cli.Cli
 Create is cli.Cli { pages as "--pages N" }
 
 fn dump(folder: Path) {
-  _lock = store.lock(folder)
-  file = data_file.open(store.data_path(folder))
-  for number in 0..file.page_count {
-    saved = file.read(u32(number))
+  engine.open(folder).each_saved_page((number, saved) => {
     for offset in 0..page.usable_size by 8 {
       value = Int.wrap(saved.image.load_le64(offset))
       if value != 0 { Console.print("{number}:{offset} = {value}") }
     }
-  }
+  })
 }
 
 fn perform(command: Command) {

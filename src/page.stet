@@ -20,6 +20,14 @@ pub type Image = List<u8> where it.size == image_size
 
 pub type Page { pub readonly image: Image }
 
+pub data AuditFailed {}
+
+pub AuditFailed is Shown {
+  fn text(self) -> LogLine {
+    "a page was damaged as it was being saved, so it wasn't written"
+  }
+}
+
 // Returns whether a region's bytes match its checksum.
 pub fn region_passes(image: [u8], index: RegionIndex) -> Bool {
   require image.size == image_size
@@ -48,6 +56,13 @@ pub fn Page.blank(number: PageNumber) -> Page {
 pub fn Page.from_image(take image: List<u8>, number: PageNumber) -> Page? {
   if not passes_audit(image) or image[trailer_at..] != trailer(number) { return none }
   Page { image }
+}
+
+// Returns the bytes to save. A stray write can come at any time, so even a page that has just
+// passed an audit gets another here.
+pub fn Page.audited_image(self) -> [u8] {
+  if not passes_audit(@image) { fail AuditFailed {} }
+  @image
 }
 
 pub fn Page.region(self, index: RegionIndex) -> [u8] {

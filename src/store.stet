@@ -2,6 +2,7 @@
 import file_changes
 import io
 import ./data_file { PageCount }
+import ./log
 
 pub type StoreError = missing | exists | in_use
 
@@ -17,6 +18,8 @@ pub StoreError is Shown {
 
 pub fn data_path(folder: Path) -> Path { "{folder}/pages.db" }
 
+pub fn log_path(folder: Path) -> Path { "{folder}/pages.log" }
+
 fn lock_folder(folder: Path) -> io.Lock {
   io.lock("{folder}/", 0s) catch e {
     if e.reason is :busy { fail StoreError.in_use }
@@ -29,6 +32,8 @@ pub fn create(folder: Path, page_count: PageCount) {
   _lock = lock_folder(folder)
   if io.exists(data_path(folder)) { fail StoreError.exists }
 
+  // The data file comes last, since the store exists as soon as that does.
+  log.replace(log_path(folder), log.Head {}, Map())
   data_file.create(data_path(folder), page_count)
 }
 

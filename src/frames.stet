@@ -1,0 +1,49 @@
+// Splits a log into checksummed frames, and tells a torn last frame from damage.
+//
+// A frame is its payload's size (8 bytes), the payload's CRC (4), the header's CRC (4) and the
+// payload. The header's CRC also covers the frame's offset and the log's generation, so that bytes
+// which an older log left on the disk don't pass for a frame.
+import crc
+
+pub const header_size = 16
+
+fn header_checksum(fields: [u8], generation: u64, offset: Size) -> u32 {
+  salt = crc.crc32c(crc.crc32c(0, generation.le_bytes()), u64(offset).le_bytes())
+  crc.crc32c(salt, fields)
+}
+
+// Returns the frame that holds `payload` at this offset of a log.
+pub fn wrap(payload: [u8], generation: u64, offset: Size) -> List<u8> {
+  var frame = List<u8>()
+  frame.put_le64(u64(payload.size))
+  frame.put_le32(crc.crc32c(0, payload))
+  frame.put_le32(header_checksum(frame, generation, offset))
+  frame.extend(payload)
+
+  frame
+}
+
+// Returns the payload of the frame at `offset`, or none if there isn't a whole one.
+pub fn payload_at(log: [u8], generation: u64, offset: Size) -> [u8]? {
+  header = try log.slice(offset, offset + header_size)
+  if header.load_le32(12) != header_checksum(header[..12], generation, offset) { return none }
+
+  rest = log[offset + header_size..]
+  payload = try rest.slice(0, try Int.of(header.load_le64(0)))
+  if crc.crc32c(0, payload) != header.load_le32(8) { return none }
+
+  payload
+}
+
+// A frame is synced before the next is written. So if a bad frame has a good one after it, a crash
+// can't be the cause.
+pub fn has_frame_after(log: [u8], generation: u64, offset: Size) -> Bool {
+  any later in offset + 1..log.size { payload_at(log, generation, later) is not none }
+}
+
+test "a frame only reads back in its own place" (payload: List<u8>, generation: u64) {
+  frame = wrap(payload, generation, 3)
+  expect payload_at(concat(["abc", frame]), generation, 3) == payload[..]
+  expect payload_at(concat(["abc", frame]), generation ^ 1, 3) is none
+  expect payload_at(frame, generation, 0) is none
+}

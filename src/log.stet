@@ -1,0 +1,119 @@
+// The log, which is a checkpoint followed by the transactions that have committed since.
+//
+// Its first frame is a Head. While a checkpoint is being copied to the data file, a frame follows
+// for each page. Those are saved all at once, by replacing the file. Each later frame is a batch of
+// entries, which were synced together.
+import bytes { Bytes }
+import io
+import ./address { Patch }
+import ./frames
+import ./page { Page, PageNumber }
+
+pub data Head {
+  generation: u64 = 1,                 // counts the times that the log has been replaced
+  next_number: Size = 1,               // the number of the first transaction after the checkpoint
+  saved_pages: List<PageNumber> = [],  // the pages whose frames follow
+}
+
+// A committed transaction. `order` is its caller's description of it.
+pub data Entry { number: Size, order: Text, reads: List<Patch>, writes: List<Patch> }
+
+pub Head is Bytes { is_saved = true }
+pub Entry is Bytes { is_saved = true }
+
+// The head has the generation, so its own frame can't depend on it.
+const head_generation: u64 = 0
+
+pub type LogDamaged {}
+
+pub LogDamaged is Shown {
+  fn text(self) -> LogLine { "the log is damaged" }
+}
+
+pub type Contents {
+  pub readonly head: Head,
+  pub readonly pages: Map<PageNumber, Page>,
+  // True if nothing follows the head, not even part of a frame, as after a clean stop.
+  pub readonly is_bare: Bool,
+  batches: List<List<u8>>,
+}
+
+fn next_frame(log: [u8], generation: u64, edit offset: Size) -> [u8]? {
+  payload = try frames.payload_at(log, generation, offset)
+  offset += frames.header_size + payload.size
+  payload
+}
+
+// Leaves out a torn last batch, which was never reported as committed.
+pub fn parse(log: [u8]) -> Contents {
+  var offset: Size = 0
+  encoded_head = next_frame(log, head_generation, edit offset) else fail LogDamaged {}
+  head = bytes.try_decode<Head>(encoded_head) else fail LogDamaged {}
+  is_bare = offset == log.size
+
+  var pages = Map<PageNumber, Page>()
+  for number in head.saved_pages {
+    image = next_frame(log, head.generation, edit offset) else fail LogDamaged {}
+    pages[number] = Page.from_image(image, number) else fail LogDamaged {}
+  }
+
+  var batches = List<List<u8>>()
+  while next_frame(log, head.generation, edit offset) is some(batch) { batches.push(batch) }
+  if frames.has_frame_after(log, head.generation, offset) { fail LogDamaged {} }
+
+  Contents { head, pages, is_bare, batches }
+}
+
+pub fn Contents.each_entry<E>(self, visit: fn(Entry) fails E) {
+  for batch in @batches {
+    var at = 0
+    while at < batch.size {
+      entry = bytes.try_decode_at<Entry>(batch, edit at) else fail LogDamaged {}
+      visit(entry)
+    }
+  }
+}
+
+// Replaces the log with a checkpoint, all or nothing. `pages` has those that the head names.
+pub fn replace(path: Path, head: Head, pages: Map<PageNumber, Page>) {
+  io.save_with(path, add => {
+    first = frames.wrap(bytes.encode(head), head_generation, 0)
+    add(first)
+
+    var offset = first.size
+    for number in head.saved_pages {
+      frame = frames.wrap(pages[number].audited_image(), head.generation, offset)
+      add(frame)
+      offset += frame.size
+    }
+  })
+}
+
+// Adds entries to a log that's bare. One with anything else in it has to be replaced first, since
+// an earlier process may have left bytes there that read back but never reached the disk.
+pub type Writer {
+  file: io.File,
+  pub readonly generation: u64,
+  synced_size: Size,
+  batch: List<u8> = [],
+}
+
+pub fn open(path: Path, generation: u64) -> Writer {
+  file = io.open_to_write(path, create: false)
+  Writer { synced_size: file.size(), file, generation }
+}
+
+pub fn Writer.size(self) -> Size { @synced_size + @batch.size }
+
+// The entry stays in memory until the next sync.
+pub fn Writer.add(edit self, entry: Entry) { bytes.encode_to(entry, edit @batch) }
+
+pub fn Writer.sync(edit self) {
+  if @batch.is_empty() { return }
+
+  frame = frames.wrap(@batch, @generation, @synced_size)
+  @file.write_at(@synced_size, frame)
+  @file.sync()
+  @synced_size += frame.size
+  @batch.clear()
+}
