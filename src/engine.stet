@@ -3,11 +3,12 @@
 // The data file changes only at a checkpoint, so it and the log can always rebuild the pages
 // without trusting anything that's in memory. After a failure, drop the Engine and open it again.
 import io
-import ./address { Span }
+import ./address { RegionId, Span }
 import ./cache { Cache }
 import ./data_file { DataFile }
-import ./log { Entry, Head }
+import ./log { Dropped, Entry, Head }
 import ./page { AuditFailed, Page, PageNumber }
+import ./repair { Replay }
 import ./store
 import ./transaction { Transaction }
 
@@ -20,6 +21,13 @@ pub NoSuchPage is Shown {
   fn text(self) -> LogLine { "there's no page {@number}" }
 }
 
+// What a repair found and did. There are no suspects if it was the recovery after a crash.
+pub data Repair { suspects: List<RegionId>, replayed: Size, dropped: List<Dropped> }
+
+// A transaction that would write to a damaged region isn't committed. The store is repaired, and
+// the caller can then run it again.
+pub type Commit = committed(number: Size) | run_again
+
 pub type Engine {
   _lock: io.Lock,
   log_path: Path,
@@ -30,6 +38,9 @@ pub type Engine {
   next_number: Size = 1,
   // The number that was next at the last checkpoint.
   checkpoint_number: Size = 1,
+  // The orders that need reentering, by their numbers, oldest first.
+  pub readonly dropped: Map<Size, Dropped> = Map(),
+  repairs: List<Repair> = [],
 }
 
 // Opens a store, and recovers it if its last process didn't stop cleanly.
@@ -43,28 +54,40 @@ pub fn open(folder: Path, limits: Limits = Limits {}) -> Engine {
   io.sync_parent(log_path)
   writer = log.open(log_path, contents.head.generation)
   var engine = Engine { _lock: lock, log_path, limits, file, writer }
-  engine.rebuild(contents)
+  engine.rebuild(contents, [])
 
   engine
 }
 
-// Goes back to the log's checkpoint, replays its entries, and saves the result as a new one.
-fn Engine.rebuild(edit self, contents: log.Contents) {
+// Goes back to the log's checkpoint, replays the entries that no bad byte influenced, and saves the
+// result as a new checkpoint. Until that's saved the log is as it was, so this can be begun again.
+fn Engine.rebuild(edit self, contents: log.Contents, suspects: [RegionId]) {
   @cache = Cache.new()
   @next_number = contents.head.next_number
   @checkpoint_number = @next_number
-  if contents.is_bare { return }
+  @dropped = Map.of(contents.head.dropped, order => (order.number, order))
+  if not contents.pages.is_empty() { @file.save(contents.head.saved_pages, contents.pages) }
 
-  @file.save(contents.head.saved_pages, contents.pages)
+  var replay = Replay.new()
   contents.each_entry(entry => {
+    for seen in entry.reads { @load(seen.region.page) }
     for write in entry.writes { @load(write.region.page) }
-    if not @cache.apply(entry.writes) { fail AuditFailed {} }
+    replay.step(edit @cache, entry)
     @next_number = entry.number + 1
   })
 
+  for order in replay.dropped { @dropped[order.number] = order }
+  replayed = @next_number - @checkpoint_number - replay.dropped.size
+
   if not @cache.audit().is_empty() { fail AuditFailed {} }
-  @save()
+  if not contents.is_bare { @save() }
+  if not suspects.is_empty() or not replay.dropped.is_empty() {
+    @repairs.push(Repair { suspects, replayed, dropped: replay.dropped })
+  }
 }
+
+// Returns the repairs that have been made since it was last called. They're already durable.
+pub fn Engine.take_repairs(edit self) -> List<Repair> { replace(edit @repairs, []) }
 
 fn Engine.load(edit self, number: PageNumber) {
   if @cache.pages.has(number) { return }
@@ -82,18 +105,19 @@ pub fn Engine.write(edit self, edit transaction: Transaction, span: Span, bytes:
   transaction.write(span, bytes)
 }
 
-// Returns the transaction's number. It's durable after the next `sync`. Transactions run one at a
-// time, so call nothing but `read`, `write` and `scribble` between its first read and this.
-//
-// Returns none, and changes nothing, if it would write to a damaged region.
-pub fn Engine.commit(edit self, take transaction: Transaction, order: Str) -> Size? {
-  if not @cache.apply(transaction.writes) { return none }
+// A commit is durable after the next `sync`. Transactions run one at a time, so call nothing but
+// `read`, `write` and `scribble` between its first read and this.
+pub fn Engine.commit(edit self, take transaction: Transaction, order: Str) -> Commit {
+  if not @cache.apply(transaction.writes) {
+    @audit()
+    return :run_again
+  }
 
   number = @next_number
   @writer.add(Entry { number, order, reads: transaction.reads, writes: transaction.writes })
   @next_number += 1
 
-  number
+  :committed(number)
 }
 
 pub fn Engine.sync(edit self) { @writer.sync() }
@@ -113,8 +137,17 @@ pub fn Engine.is_checkpoint_due(self) -> Bool {
   @cache.pages.size > @limits.cached_pages or @writer.size() > @limits.log_bytes
 }
 
+// Audits every page in memory, and repairs the store if one fails.
+pub fn Engine.audit(edit self) {
+  suspects = @cache.audit()
+  if suspects.is_empty() { return }
+
+  @sync()
+  @rebuild(log.parse(io.read(@log_path)), suspects)
+}
+
 pub fn Engine.checkpoint(edit self) {
-  if not @cache.audit().is_empty() { fail AuditFailed {} }
+  @audit()
   if @next_number != @checkpoint_number { @save() }
 
   // Pages only leave the cache here, just after an audit, so that no damage leaves unnoticed.
@@ -136,7 +169,13 @@ fn Engine.save(edit self) {
 }
 
 fn Engine.replace_log(edit self, saved_pages: [PageNumber]) {
-  head = Head { generation: @writer.generation + 1, next_number: @next_number, saved_pages }
+  head = Head {
+    generation: @writer.generation + 1,
+    next_number: @next_number,
+    saved_pages,
+    dropped: @dropped.values(),
+  }
+
   log.replace(@log_path, head, @cache.pages)
   @writer = log.open(@log_path, head.generation)
 }

@@ -9,10 +9,18 @@ fn new_store(limits: Limits = Limits {}) -> Engine {
 }
 
 // Commits a transaction that writes a byte at the start of each of these pages.
-fn Engine.put(edit self, pages: [u32], byte: u8) -> Size? {
+fn Engine.put(edit self, pages: [u32], byte: u8) -> Commit {
   var transaction = Transaction.new()
   for page in pages { @write(edit transaction, span(page, 0, 1), [byte]) }
   @commit(transaction, "put {byte}")
+}
+
+// Commits a transaction that copies the byte at the start of one page to the start of another.
+fn Engine.carry(edit self, from: u32, to: u32) -> Commit {
+  var transaction = Transaction.new()
+  seen = @read(edit transaction, span(from, 0, 1))
+  @write(edit transaction, span(to, 0, 1), seen)
+  @commit(transaction, "carry {from} to {to}")
 }
 
 // Opens the store, and returns the byte at the start of each page in the data file.
@@ -24,16 +32,16 @@ fn saved_bytes() -> List<u8> {
 
 test "what was synced is recovered, and the numbers carry on" {
   var engine = new_store()
-  expect engine.put([0, 1], 7) == 1
+  expect engine.put([0, 1], 7) == :committed(1)
   engine.checkpoint()
-  expect engine.put([1, 2], 8) == 2
+  expect engine.put([1, 2], 8) == :committed(2)
   engine.sync()
-  expect engine.put([3], 9) == 3
+  expect engine.put([3], 9) == :committed(3)
   _ = take engine
 
   expect saved_bytes() == [7, 8, 8, 0]
   var reopened = open("db")
-  expect reopened.put([3], 9) == 3
+  expect reopened.put([3], 9) == :committed(3)
 }
 
 test "a power cut anywhere in a checkpoint loses nothing" {
@@ -84,4 +92,82 @@ test "a store has one user at a time, and only its own pages" {
   var engine = new_store()
   expect open("db") fails store.StoreError.in_use
   expect engine.put([4], 1) fails NoSuchPage { number: 4 }
+}
+
+fn first_region(page: u32) -> RegionId { RegionId { page, index: 0 } }
+
+// Transaction 3 reads a scribble, and 4 reads what 3 wrote. The others come near, but see neither.
+fn store_with_spread_damage() -> Engine {
+  var engine = new_store()
+  _ = engine.put([0], 5)
+  _ = engine.carry(0, 3)
+  engine.scribble(span(0, 0, 1), [99])
+  _ = engine.carry(0, 1)
+  _ = engine.carry(1, 2)
+  _ = engine.put([1], 6)
+  _ = engine.carry(1, 3)
+  engine.sync()
+
+  engine
+}
+
+fn spread_drops() -> List<Dropped> {
+  [
+    Dropped { number: 3, order: "carry 0 to 1", region: first_region(0), after: none },
+    Dropped { number: 4, order: "carry 1 to 2", region: first_region(1), after: 3 },
+  ]
+}
+
+test "a checkpoint repairs a scribble, and drops just what it influenced" {
+  var engine = store_with_spread_damage()
+  engine.checkpoint()
+  expect engine.take_repairs()
+    == [Repair { suspects: [first_region(0)], replayed: 4, dropped: spread_drops() }]
+  _ = take engine
+
+  expect saved_bytes() == [5, 6, 0, 6]
+  expect open("db").dropped.values() == spread_drops()
+}
+
+test "a scribble is traced even if the process dies before any audit" {
+  _ = store_with_spread_damage()
+
+  var engine = open("db")
+  expect engine.take_repairs() == [Repair { suspects: [], replayed: 4, dropped: spread_drops() }]
+  _ = take engine
+  expect saved_bytes() == [5, 6, 0, 6]
+}
+
+test "power cuts in a repair, and then in its recovery, change nothing" {
+  var engine = store_with_spread_damage()
+  Disk.power_loss_after = each(0..20)
+  engine.audit() catch _ {}
+  _ = take engine
+  Disk.restart(each(0..2))
+
+  Disk.power_loss_after = each(0..20)
+  _ = open("db") catch _ {}
+  Disk.restart(2)
+
+  expect saved_bytes() == [5, 6, 0, 6]
+  expect open("db").dropped.values() == spread_drops()
+}
+
+test "a write to a damaged region sets off a repair, and can then be run again" {
+  var engine = new_store()
+  engine.scribble(span(1, 9, 1), "x")
+  expect engine.put([0, 1], 7) == :run_again
+  expect engine.take_repairs() == [Repair { suspects: [first_region(1)], replayed: 0, dropped: [] }]
+  expect engine.put([0, 1], 7) == :committed(1)
+}
+
+test "a scribble between a transaction's two reads drops it" {
+  var engine = new_store(), transaction = Transaction.new()
+  _ = engine.read(edit transaction, span(0, 0, 8))
+  engine.scribble(span(0, 3, 1), "x")
+  _ = engine.read(edit transaction, span(0, 0, 8))
+  expect engine.commit(transaction, "twice") == :committed(1)
+
+  engine.audit()
+  expect engine.dropped.keys() == [1]
 }

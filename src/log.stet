@@ -5,7 +5,7 @@
 // entries, which were synced together.
 import bytes { Bytes }
 import io
-import ./address { Patch }
+import ./address { Patch, RegionId }
 import ./frames
 import ./page { Page, PageNumber }
 
@@ -13,7 +13,12 @@ pub data Head {
   generation: u64 = 1,                 // counts the times that the log has been replaced
   next_number: Size = 1,               // the number of the first transaction after the checkpoint
   saved_pages: List<PageNumber> = [],  // the pages whose frames follow
+  dropped: List<Dropped> = [],         // the orders that need reentering, oldest first
 }
+
+// A transaction that a repair undid. `region` is where it first read a wrong byte, and `after` is
+// the dropped transaction that had written to that region, if one had.
+pub data Dropped { number: Size, order: Text, region: RegionId, after: Size? }
 
 // A committed transaction. `order` is its caller's description of it.
 pub data Entry { number: Size, order: Text, reads: List<Patch>, writes: List<Patch> }

@@ -24,7 +24,7 @@ pub data AuditFailed {}
 
 pub AuditFailed is Shown {
   fn text(self) -> LogLine {
-    "a page was damaged as it was being saved, so it wasn't written"
+    "a page was damaged during a save or a repair, and wasn't written"
   }
 }
 
