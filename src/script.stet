@@ -1,0 +1,120 @@
+// Parses the lines that `stray run` takes. README.md describes them.
+import codec
+import ./address { Span }
+import ./page { usable_size }
+
+pub const number_size = 8
+
+pub type Line = order(Order) | scribble(Span, List<u8>) | audit | checkpoint | crash
+
+// `text` is the order as it was written, from its name on.
+pub data Order { name: Text, steps: List<Step>, text: Text }
+
+pub type Step =
+  | assign(Span, Operator, factors: List<Value>)
+  | need(Value, at_least: Value)
+  | show(Span)
+  | read_bytes(Span)
+  | write_bytes(Span, List<u8>)
+
+pub type Operator = set | add | subtract
+pub type Value = constant(Int) | stored(Span)
+
+pub table SyntaxError | message: LogLine {
+  not_utf8            | "it isn't UTF-8"
+  unknown_line        | "expected order, scribble PLACE HEX, audit, checkpoint or crash"
+  bad_name            | "expected order NAME: STEP; STEP; ..."
+  unknown_step        | "a step is PLACE = VALUE (or += or -=), need, show, read or write"
+  bad_place           | "expected a place, as PAGE:OFFSET"
+  bad_number          | "expected a whole number that fits in 64 bits"
+  bad_hex             | "expected bytes, as pairs of hex digits"
+  outside_page        | "expected 1 or more bytes, within the 3,840 of a page"
+}
+
+// Returns none for a line that's blank, or only a comment.
+pub fn parse_line(line: [u8]) -> Line? {
+  whole = line.utf8() else fail SyntaxError.not_utf8
+  text = whole.cut('#').0.trim()
+  keyword = try text.words().first()
+  if keyword == "order" { return :order(parse_order(text.trim_prefix("order").trim())) }
+
+  match text.words().list() {
+    ["scribble", place, hex] => {
+      bytes = parse_hex(hex)
+      :scribble(parse_span(place, bytes.size), bytes)
+    }
+    ["audit"] => :audit
+    ["checkpoint"] => :checkpoint
+    ["crash"] => :crash
+    else => fail SyntaxError.unknown_line
+  }
+}
+
+pub fn parse_order(text: Str) -> Order {
+  (name, some(body)) = text.cut(':') else fail SyntaxError.bad_name
+  if name.is_empty() or name.chars.any(c => c.is_space() or c.is_unsafe_to_print()) {
+    fail SyntaxError.bad_name
+  }
+
+  var steps = List<Step>()
+  for step in body.split(';') { steps.push(parse_step(step.words().list())) }
+
+  Order { name, steps, text }
+}
+
+fn parse_step(words: [Str]) -> Step {
+  match words {
+    ["need", value, ">=", least] => :need(parse_value(value), parse_value(least))
+    ["show", place] => :show(parse_span(place, number_size))
+    ["read", place, size] => :read_bytes(parse_span(place, parse_number(size)))
+    ["write", place, hex] => {
+      bytes = parse_hex(hex)
+      :write_bytes(parse_span(place, bytes.size), bytes)
+    }
+    [place, sign, ..] if operator_of(sign) is some(operator) =>
+      :assign(parse_span(place, number_size), operator, parse_product(words[2..]))
+    else => fail SyntaxError.unknown_step
+  }
+}
+
+table operator_of(sign: Str) -> Operator? {
+  "="  => :set
+  "+=" => :add
+  "-=" => :subtract
+  else => none
+}
+
+// Reads one value, or several with `*` between them.
+fn parse_product(words: [Str]) -> List<Value> {
+  if words.size % 2 == 0 { fail SyntaxError.unknown_step }
+
+  var factors = List<Value>()
+  for i, word in words {
+    if i % 2 == 0 {
+      factors.push(parse_value(word))
+    } else if word != "*" {
+      fail SyntaxError.unknown_step
+    }
+  }
+
+  factors
+}
+
+fn parse_value(word: Str) -> Value {
+  if word.has(':') { :stored(parse_span(word, number_size)) } else { :constant(parse_number(word)) }
+}
+
+fn parse_number(word: Str) -> Int { word.to_int() else fail SyntaxError.bad_number }
+
+fn parse_hex(word: Str) -> List<u8> { codec.from_hex(word) else fail SyntaxError.bad_hex }
+
+fn parse_span(place: Str, size: Int) -> Span {
+  (page_digits, some(offset_digits)) = place.cut(':') else fail SyntaxError.bad_place
+  page_number = page_digits.to_u64() else fail SyntaxError.bad_place
+  offset = offset_digits.to_u64() else fail SyntaxError.bad_place
+  if size < 1 or size > usable_size or offset > u64(usable_size - size) {
+    fail SyntaxError.outside_page
+  }
+
+  Span { page: u32.of(page_number) else fail SyntaxError.bad_place, offset: Int(offset), size }
+}
