@@ -12,8 +12,10 @@ import ./repair { Replay }
 import ./store
 import ./transaction { Transaction }
 
+pub const default_cached_pages = 16_384
+
 // A checkpoint is due when either of these is passed.
-pub data Limits { cached_pages: Size = 16_384, log_bytes: Size = 64 << 20 }
+pub data Limits { cached_pages: Size = default_cached_pages, log_bytes: Size = 64 << 20 }
 
 pub type NoSuchPage { pub readonly number: PageNumber }
 

@@ -4,19 +4,26 @@ import io
 import ./data_file { PageCount }
 import ./engine
 import ./page
+import ./session
 import ./store
 
 // A storage engine that detects stray writes to its pages, and undoes what they influenced.
 type Command =
   | create(folder: cli.File, Create)  // make a store of zeroed pages
+  | run(folder: cli.File, Run)        // run a script of orders from standard input
   | dump(folder: cli.File)            // audit the data file, and print each number that isn't 0
 
 data Create {
   pages: PageCount = 256,  // how many pages it has
 }
 
+data Run {
+  cache: Size = engine.default_cached_pages,  // make a checkpoint when more pages are in memory
+}
+
 Command is cli.Cli
 Create is cli.Cli { pages as "--pages N" }
+Run is cli.Cli { cache as "--cache PAGES" }
 
 fn dump(folder: Path) {
   engine.open(folder).each_saved_page((number, saved) => {
@@ -30,6 +37,8 @@ fn dump(folder: Path) {
 fn perform(command: Command) {
   match command {
     :create(folder, options) => store.create(folder.path(), options.pages)
+    :run(folder, options) =>
+      session.run(folder.path(), engine.Limits { cached_pages: options.cache }, io.stdin())
     :dump(folder) => dump(folder.path())
   }
 }

@@ -13,6 +13,10 @@ fn failure(message: Str) -> CommandResult {
   CommandResult { exit_code: 1, stderr: "stray: {message}\n" }
 }
 
+fn printed(lines: Str) -> CommandResult { CommandResult { stdout: "{lines}\n" } }
+
+fn run(script: Str) -> CommandResult { run_command("run db", input: script) }
+
 fn contents(path: Str) -> List<u8> { read_file_bytes(path) else panic("the file is missing") }
 
 fn flip_bit(path: Str, at: Int) {
@@ -39,5 +43,90 @@ test "damage to the data file is reported" with scenarios {
     write_file("db/pages.db", contents("db/pages.db")[..5000])
     expect run_command("dump db")
       == failure("the data file is damaged: it isn't a whole number of pages")
+  })
+}
+
+// The price of tea is at 0:0 and its stock at 1:0. Page 2 has the bills, and 3:0 the takings.
+const shop = """
+  order open: 0:0 = 250; 0:64 = 400; 1:0 = 10
+  order ann: 1:0 -= 2; 2:0 = 0:0 * 2; show 2:0
+  scribble 0:0 01
+  order bo: 1:0 -= 3; 2:64 = 0:0 * 3; show 2:64
+  order cy: 2:128 = 0:64
+  order till: 3:0 = 2:0; 3:0 += 2:64; show 3:0
+
+  """
+
+const shop_commits = """
+  committed 1 open
+  committed 2 ann: 500
+  committed 3 bo: 3
+  committed 4 cy
+  committed 5 till: 503
+  """
+
+const shop_drops = """
+  dropped 3 bo: 1:0 -= 3; 2:64 = 0:0 * 3; show 2:64  # read stray bytes in 0:0-63
+  dropped 5 till: 3:0 = 2:0; 3:0 += 2:64; show 3:0  # read 2:64-127 after 3 wrote there
+  """
+
+const shop_repair = "{shop_drops}\nrepaired: 3 replayed, 2 dropped"
+const shop_pages = "0:0 = 250\n0:64 = 400\n1:0 = 8\n2:0 = 500\n2:128 = 400\n"
+
+test "a scribble is found by an audit, a checkpoint or the end of the input" with scenarios {
+  with_store(() => {
+    ending = each("audit", "checkpoint", "")
+    expect run("{shop}{ending}").stdout == "{shop_commits}\nsuspect 0:0-63\n{shop_repair}\n"
+    expect run_command("dump db").stdout == shop_pages
+  })
+}
+
+test "after a crash, the next run traces the scribble" with scenarios {
+  with_store(() => {
+    expect run("{shop}crash\norder never: 0:0 = 1") == printed(shop_commits)
+    expect run("").stdout == "{shop_repair}\n"
+    expect run_command("dump db").stdout == shop_pages
+  })
+}
+
+test "an order that would write to a damaged region runs on the repaired one" with scenarios {
+  with_store(() => {
+    expect run("order a: 0:0 = 5\nscribble 0:0 ff\norder b: 0:0 += 1; show 0:0")
+      == printed("committed 1 a\nsuspect 0:0-63\nrepaired: 1 replayed, 0 dropped\ncommitted 2 b: 6")
+  })
+}
+
+test "a refused order changes nothing" with scenarios {
+  with_store(() => {
+    script = """
+      order a: 0:0 = 1; need 0:0 >= 2
+      order b: 0:0 = 9223372036854775807; 0:0 += 1
+      order c: 0:0 = -9223372036854775808; 0:0 -= 1
+      order d: 0:0 = 4294967296 * 4294967296
+      order e: 0:0 = 1; 4:0 = 1
+      order f: write 0:63 0102; need 0:0 >= 0; read 0:62 4; 1:0 = -1
+      """
+    expected = """
+      refused a: 1 is less than 2
+      refused b: a result doesn't fit in 64 bits
+      refused c: a result doesn't fit in 64 bits
+      refused d: a result doesn't fit in 64 bits
+      refused e: there's no page 4
+      committed 1 f: 00010200
+      """
+    expect run(script) == printed(expected)
+    expect run_command("dump db") == printed("0:56 = 72057594037927936\n0:64 = 2\n1:0 = -1")
+  })
+}
+
+test "a bad line ends the run, and the orders before it stand" with scenarios {
+  with_store(() => {
+    expect run("order a: 0:0 = 1\n\norder b\norder c: 0:0 = 3") == CommandResult {
+      ..failure("line 3: expected order NAME: STEP; STEP; ..."),
+      stdout: "committed 1 a\n",
+    }
+
+    expect run("scribble 9:0 00") == failure("line 1: there's no page 9")
+    expect run_command("dump db") == printed("0:0 = 1")
   })
 }

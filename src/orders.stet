@@ -1,0 +1,84 @@
+// Runs an order as one transaction.
+import codec
+import ./address { Span }
+import ./engine { Engine, NoSuchPage }
+import ./script { Order, Step, Value }
+import ./transaction { Transaction }
+
+// `shown` is what the order's show and read steps gave, each after a space.
+pub type Outcome = committed(number: Size, shown: Text) | refused(reason: Text)
+
+type Refusal { reason: Text }
+
+// A refused order changes nothing.
+pub fn run(edit engine: Engine, order: Order) -> Outcome {
+  loop {
+    var attempt = Attempt {}
+    for step in order.steps {
+      attempt.perform(edit engine, step) catch e {
+        match e {
+          Refusal(refusal) => return :refused(refusal.reason)
+          NoSuchPage(missing) => return :refused("there's no page {missing.number}")
+          else => fail e
+        }
+      }
+    }
+
+    match engine.commit(attempt.transaction, order.text) {
+      :committed(number) => return :committed(number, attempt.shown)
+      :run_again => {}
+    }
+  }
+}
+
+type Attempt { transaction: Transaction = Transaction.new(), shown: Text = "" }
+
+fn Attempt.perform(edit self, edit engine: Engine, step: Step) {
+  match step {
+    :assign(span, operator, factors) => {
+      operand = @product(edit engine, factors)
+      result = match operator {
+        :set => operand
+        :add => in_range(@number_at(edit engine, span).checked_add(operand))
+        :subtract => in_range(@number_at(edit engine, span).checked_sub(operand))
+      }
+
+      engine.write(edit @transaction, span, u64.wrap(result).le_bytes())
+    }
+    :need(value, at_least) => {
+      found = @evaluate(edit engine, value)
+      least = @evaluate(edit engine, at_least)
+      if found < least { fail Refusal { reason: "{found} is less than {least}" } }
+    }
+    :show(span) => {
+      number = @number_at(edit engine, span)
+      @shown.add(" {number}")
+    }
+    :read_bytes(span) => @shown.add(" {codec.hex(engine.read(edit @transaction, span))}")
+    :write_bytes(span, bytes) => engine.write(edit @transaction, span, bytes)
+  }
+}
+
+fn in_range(result: Int?) -> Int {
+  result else fail Refusal { reason: "a result doesn't fit in 64 bits" }
+}
+
+fn Attempt.product(edit self, edit engine: Engine, factors: [Value]) -> Int {
+  var product = 1
+  for factor in factors {
+    product = in_range(product.checked_mul(@evaluate(edit engine, factor)))
+  }
+
+  product
+}
+
+fn Attempt.evaluate(edit self, edit engine: Engine, value: Value) -> Int {
+  match value {
+    :constant(number) => number
+    :stored(span) => @number_at(edit engine, span)
+  }
+}
+
+fn Attempt.number_at(edit self, edit engine: Engine, span: Span) -> Int {
+  Int.wrap(engine.read(edit @transaction, span).load_le64(0))
+}

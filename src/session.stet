@@ -1,0 +1,112 @@
+// Drives the engine from a script, and reports what happens.
+import io
+import ./engine { Engine, Limits, NoSuchPage, Repair }
+import ./log { Dropped }
+import ./orders
+import ./script { Line, Order, SyntaxError }
+
+type Session {
+  engine: Engine,
+  // What has happened since the last sync. It isn't printed until it's durable.
+  output: Text = "",
+}
+
+type BadLine { number: Size, reason: LogLine }
+
+pub BadLine is Shown {
+  fn text(self) -> LogLine { "line {@number}: {@reason}" }
+}
+
+// A bad line ends the run, and the orders before it stand.
+pub fn run(folder: Path, limits: Limits, take input: io.Reader) {
+  var session = Session { engine: engine.open(folder, limits) }, line_number: Size = 0
+  session.note_repairs()
+
+  loop {
+    // The lines that have already arrived share one sync.
+    if not input.buffered().has('\n') { session.flush() }
+    text = input.read_line() else break
+    line_number += 1
+
+    goes_on = session.handle(text) catch e {
+      reason: LogLine = match e {
+        SyntaxError(error) => error.message
+        NoSuchPage(missing) => missing.text()
+        else => fail e
+      }
+
+      session.checkpoint()
+      fail BadLine { number: line_number, reason }
+    }
+
+    if not goes_on { return }
+  }
+
+  session.checkpoint()
+}
+
+// Returns false if the line says to stop without a checkpoint.
+fn Session.handle(edit self, text: [u8]) -> Bool {
+  line = script.parse_line(text) else return true
+  match line {
+    :order(order) => @run_order(order)
+    :scribble(span, bytes) => @engine.scribble(span, bytes)
+    :audit => {
+      @engine.audit()
+      @note_repairs()
+    }
+    :checkpoint => @checkpoint()
+    :crash => {
+      @flush()
+      return false
+    }
+  }
+
+  if @engine.is_checkpoint_due() { @checkpoint() }
+  true
+}
+
+fn Session.run_order(edit self, order: Order) {
+  outcome = orders.run(edit @engine, order)
+  @note_repairs()
+  match outcome {
+    :committed(number, shown) => {
+      @output.add("committed {number} {order.name}")
+      if not shown.is_empty() { @output.add(":{shown}") }
+      @output.push('\n')
+    }
+    :refused(reason) => @output.add("refused {order.name}: {reason}\n")
+  }
+}
+
+fn Session.checkpoint(edit self) {
+  // Orders are reported first, so that they aren't kept without a word if the checkpoint fails.
+  @flush()
+  @engine.checkpoint()
+  @note_repairs()
+  @flush()
+}
+
+fn Session.flush(edit self) {
+  @engine.sync()
+  if not @output.is_empty() { io.write_stdout(replace(edit @output, "")) }
+}
+
+fn Session.note_repairs(edit self) {
+  for repair in @engine.take_repairs() {
+    for region in repair.suspects { @output.add("suspect {region}\n") }
+    for order in repair.dropped { @output.add("{describe(order)}\n") }
+    @output.add("repaired: {repair.replayed} replayed, {repair.dropped.size} dropped\n")
+  }
+}
+
+// Returns the line that reports a dropped order.
+pub fn describe(dropped: Dropped) -> Text {
+  cause = if dropped.after is some(writer) {
+    "read {dropped.region} after {writer} wrote there"
+  } else {
+    "read stray bytes in {dropped.region}"
+  }
+
+  "dropped {dropped.number} {dropped.order}  # {cause}"
+}
