@@ -40,7 +40,7 @@ pub type Engine {
   next_number: Size = 1,
   // The number that was next at the last checkpoint.
   checkpoint_number: Size = 1,
-  // The orders that need reentering, by their numbers, oldest first.
+  // The orders that need reentering, by their numbers.
   pub readonly dropped: Map<Size, Dropped> = Map(),
   repairs: List<Repair> = [],
 }
@@ -75,6 +75,9 @@ fn Engine.rebuild(edit self, contents: log.Contents, suspects: [RegionId]) {
     for seen in entry.reads { @load(seen.region.page) }
     for write in entry.writes { @load(write.region.page) }
     replay.step(edit @cache, entry)
+
+    // If a reentered order is dropped again, it's listed under its new number alone.
+    @settle(entry.settles)
     @next_number = entry.number + 1
   })
 
@@ -90,6 +93,15 @@ fn Engine.rebuild(edit self, contents: log.Contents, suspects: [RegionId]) {
 
 // Returns the repairs that have been made since it was last called. They're already durable.
 pub fn Engine.take_repairs(edit self) -> List<Repair> { replace(edit @repairs, []) }
+
+// Returns the orders that need reentering, oldest first.
+pub fn Engine.dropped_orders(self) -> List<Dropped> {
+  @dropped.values().sorted_by(order => order.number)
+}
+
+fn Engine.settle(edit self, number: Size?) {
+  if number is some(settled) { _ = @dropped.swap_remove(settled) }
+}
 
 fn Engine.load(edit self, number: PageNumber) {
   if @cache.pages.has(number) { return }
@@ -109,17 +121,40 @@ pub fn Engine.write(edit self, edit transaction: Transaction, span: Span, bytes:
 
 // A commit is durable after the next `sync`. Transactions run one at a time, so call nothing but
 // `read`, `write` and `scribble` between its first read and this.
-pub fn Engine.commit(edit self, take transaction: Transaction, order: Str) -> Commit {
+//
+// `settles` is the dropped order that this one replaces. It leaves the list in the same log entry,
+// so that no crash can lose it or let it be reentered twice.
+pub fn Engine.commit(
+  edit self,
+  take transaction: Transaction,
+  order: Str,
+  settles: Size? = none,
+) -> Commit {
+  require if settles is some(settled) { @dropped.has(settled) }
+
   if not @cache.apply(transaction.writes) {
     @audit()
     return :run_again
   }
 
   number = @next_number
-  @writer.add(Entry { number, order, reads: transaction.reads, writes: transaction.writes })
+  @writer.add(Entry {
+    number,
+    order,
+    reads: transaction.reads,
+    writes: transaction.writes,
+    settles,
+  })
+
+  @settle(settles)
   @next_number += 1
 
   :committed(number)
+}
+
+// Takes a dropped order off the list without running it.
+pub fn Engine.dismiss(edit self, number: Size) {
+  _ = @commit(Transaction.new(), "", settles: number)
 }
 
 pub fn Engine.sync(edit self) { @writer.sync() }
@@ -136,7 +171,7 @@ pub fn Engine.scribble(edit self, span: Span, bytes: [u8]) {
 }
 
 pub fn Engine.is_checkpoint_due(self) -> Bool {
-  @cache.pages.size > @limits.cached_pages or @writer.size() > @limits.log_bytes
+  @cache.pages.size > @limits.cached_pages or @writer.added_size() > @limits.log_bytes
 }
 
 // Audits every page in memory, and repairs the store if one fails.
@@ -175,7 +210,7 @@ fn Engine.replace_log(edit self, saved_pages: [PageNumber]) {
     generation: @writer.generation + 1,
     next_number: @next_number,
     saved_pages,
-    dropped: @dropped.values(),
+    dropped: @dropped_orders(),
   }
 
   log.replace(@log_path, head, @cache.pages)

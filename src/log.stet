@@ -21,7 +21,13 @@ pub data Head {
 pub data Dropped { number: Size, order: Text, region: RegionId, after: Size? }
 
 // A committed transaction. `order` is its caller's description of it.
-pub data Entry { number: Size, order: Text, reads: List<Patch>, writes: List<Patch> }
+pub data Entry {
+  number: Size,
+  order: Text,
+  reads: List<Patch>,
+  writes: List<Patch>,
+  settles: Size? = none,  // the dropped order that it takes off the list
+}
 
 pub Head is Bytes { is_saved = true }
 pub Entry is Bytes { is_saved = true }
@@ -99,16 +105,19 @@ pub fn replace(path: Path, head: Head, pages: Map<PageNumber, Page>) {
 pub type Writer {
   file: io.File,
   pub readonly generation: u64,
+  bare_size: Size,
   synced_size: Size,
   batch: List<u8> = [],
 }
 
 pub fn open(path: Path, generation: u64) -> Writer {
   file = io.open_to_write(path, create: false)
-  Writer { synced_size: file.size(), file, generation }
+  size = file.size()
+  Writer { file, generation, bare_size: size, synced_size: size }
 }
 
-pub fn Writer.size(self) -> Size { @synced_size + @batch.size }
+// Leaves out the head, which a checkpoint wouldn't shrink.
+pub fn Writer.added_size(self) -> Size { @synced_size - @bare_size + @batch.size }
 
 // The entry stays in memory until the next sync.
 pub fn Writer.add(edit self, entry: Entry) { bytes.encode_to(entry, edit @batch) }

@@ -18,11 +18,11 @@ fn entries_in(log: [u8]) -> List<Entry> {
 fn write_two_batches() -> (Size, Size) {
   replace("log", Head {}, Map())
   var writer = open("log", 1)
-  first = writer.size()
+  first = writer.synced_size
   writer.add(entry(1))
   writer.add(entry(2))
   writer.sync()
-  second = writer.size()
+  second = writer.synced_size
   writer.add(entry(3))
   writer.sync()
 

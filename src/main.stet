@@ -11,6 +11,7 @@ import ./store
 type Command =
   | create(folder: cli.File, Create)  // make a store of zeroed pages
   | run(folder: cli.File, Run)        // run a script of orders from standard input
+  | dropped(folder: cli.File)         // list the orders that need reentering
   | dump(folder: cli.File)            // audit the data file, and print each number that isn't 0
 
 data Create {
@@ -25,8 +26,15 @@ Command is cli.Cli
 Create is cli.Cli { pages as "--pages N" }
 Run is cli.Cli { cache as "--cache PAGES" }
 
+fn list_dropped(folder: Path) {
+  orders = engine.open(folder).dropped_orders()
+  for order in orders { Console.print(session.describe(order)) }
+}
+
 fn dump(folder: Path) {
-  engine.open(folder).each_saved_page((number, saved) => {
+  opened = engine.open(folder)
+  session.remind(opened)
+  opened.each_saved_page((number, saved) => {
     for offset in 0..page.usable_size by 8 {
       value = Int.wrap(saved.image.load_le64(offset))
       if value != 0 { Console.print("{number}:{offset} = {value}") }
@@ -39,6 +47,7 @@ fn perform(command: Command) {
     :create(folder, options) => store.create(folder.path(), options.pages)
     :run(folder, options) =>
       session.run(folder.path(), engine.Limits { cached_pages: options.cache }, io.stdin())
+    :dropped(folder) => list_dropped(folder.path())
     :dump(folder) => dump(folder.path())
   }
 }

@@ -130,3 +130,32 @@ test "a bad line ends the run, and the orders before it stand" with scenarios {
     expect run_command("dump db") == printed("0:0 = 1")
   })
 }
+
+test "a dropped order is listed until it's reentered or dismissed, which happens once"
+    with scenarios {
+  with_store(() => {
+    expect run(shop).stderr == "stray: 2 orders to reenter, which `stray dropped` lists\n"
+    expect run_command("dropped db") == printed(shop_drops)
+
+    ending = each("crash", "")
+    expect run("reenter 3\nreenter 3\ndismiss 5\n{ending}")
+      == printed("committed 6 bo: 750\n{skipped(3)}\ndismissed 5")
+    expect run_command("dropped db") == CommandResult {}
+    expect run("reenter 5\ndismiss 3\norder look: show 1:0; show 2:64; show 3:0")
+      == printed("{skipped(5)}\n{skipped(3)}\ncommitted 8 look: 5 750 0")
+  })
+}
+
+fn skipped(number: Int) -> Text { "skipped {number}: it isn't on the list of dropped orders" }
+
+test "a reentry that's refused stays listed, and one that's dropped is listed once" with scenarios {
+  with_store(() => {
+    _ = run("scribble 0:0 01\norder a: need 0:0 >= 1; 1:0 += 1")
+    expect run("reenter 1").stdout == "refused a: 0 is less than 1\n"
+    expect run_command("dropped db").stdout.starts_with("dropped 1 a:")
+
+    _ = run("scribble 0:0 01\nreenter 1")
+    expect run_command("dropped db")
+      == printed("dropped 2 a: need 0:0 >= 1; 1:0 += 1  # read stray bytes in 0:0-63")
+  })
+}

@@ -10,8 +10,8 @@ pub type Outcome = committed(number: Size, shown: Text) | refused(reason: Text)
 
 type Refusal { reason: Text }
 
-// A refused order changes nothing.
-pub fn run(edit engine: Engine, order: Order) -> Outcome {
+// A refused order changes nothing. `settles` is the dropped order that this one reenters.
+pub fn run(edit engine: Engine, order: Order, settles: Size?) -> Outcome {
   loop {
     var attempt = Attempt {}
     for step in order.steps {
@@ -24,7 +24,7 @@ pub fn run(edit engine: Engine, order: Order) -> Outcome {
       }
     }
 
-    match engine.commit(attempt.transaction, order.text) {
+    match engine.commit(attempt.transaction, order.text, settles) {
       :committed(number) => return :committed(number, attempt.shown)
       :run_again => {}
     }

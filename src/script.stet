@@ -5,7 +5,14 @@ import ./page { usable_size }
 
 pub const number_size = 8
 
-pub type Line = order(Order) | scribble(Span, List<u8>) | audit | checkpoint | crash
+pub type Line =
+  | order(Order)
+  | reenter(Size)
+  | dismiss(Size)
+  | scribble(Span, List<u8>)
+  | audit
+  | checkpoint
+  | crash
 
 // `text` is the order as it was written, from its name on.
 pub data Order { name: Text, steps: List<Step>, text: Text }
@@ -22,11 +29,12 @@ pub type Value = constant(Int) | stored(Span)
 
 pub table SyntaxError | message: LogLine {
   not_utf8            | "it isn't UTF-8"
-  unknown_line        | "expected order, scribble PLACE HEX, audit, checkpoint or crash"
+  unknown_line        | "expected order, reenter N, dismiss N, scribble PLACE HEX, audit, checkpoint or crash"
   bad_name            | "expected order NAME: STEP; STEP; ..."
   unknown_step        | "a step is PLACE = VALUE (or += or -=), need, show, read or write"
   bad_place           | "expected a place, as PAGE:OFFSET"
   bad_number          | "expected a whole number that fits in 64 bits"
+  bad_order_number    | "expected the number of a dropped order"
   bad_hex             | "expected bytes, as pairs of hex digits"
   outside_page        | "expected 1 or more bytes, within the 3,840 of a page"
 }
@@ -39,6 +47,8 @@ pub fn parse_line(line: [u8]) -> Line? {
   if keyword == "order" { return :order(parse_order(text.trim_prefix("order").trim())) }
 
   match text.words().list() {
+    ["reenter", number] => :reenter(parse_order_number(number))
+    ["dismiss", number] => :dismiss(parse_order_number(number))
     ["scribble", place, hex] => {
       bytes = parse_hex(hex)
       :scribble(parse_span(place, bytes.size), bytes)
@@ -105,6 +115,11 @@ fn parse_value(word: Str) -> Value {
 }
 
 fn parse_number(word: Str) -> Int { word.to_int() else fail SyntaxError.bad_number }
+
+fn parse_order_number(word: Str) -> Size {
+  number = word.to_u64() else fail SyntaxError.bad_order_number
+  Size.of(number) else fail SyntaxError.bad_order_number
+}
 
 fn parse_hex(word: Str) -> List<u8> { codec.from_hex(word) else fail SyntaxError.bad_hex }
 

@@ -27,6 +27,7 @@ fn error_in(line: [u8]) -> SyntaxError? {
 test error_in {
   [0xff]                               => :not_utf8
   "audit now"                          => :unknown_line
+  "reenter -1"                         => :bad_order_number
   "order"                              => :bad_name
   "order show 0:0"                     => :bad_name
   "order : show 0:0"                   => :bad_name

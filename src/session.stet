@@ -43,13 +43,23 @@ pub fn run(folder: Path, limits: Limits, take input: io.Reader) {
   }
 
   session.checkpoint()
+  remind(session.engine)
+}
+
+// A repair's own report is lost if the process is killed just after it, so later runs say this.
+pub fn remind(engine: Engine) {
+  if engine.dropped.is_empty() { return }
+  count = engine.dropped.size.with_noun("order", "orders")
+  io.print_error("stray: {count} to reenter, which `stray dropped` lists")
 }
 
 // Returns false if the line says to stop without a checkpoint.
 fn Session.handle(edit self, text: [u8]) -> Bool {
   line = script.parse_line(text) else return true
   match line {
-    :order(order) => @run_order(order)
+    :order(order) => @run_order(order, none)
+    :reenter(number) => @reenter(number)
+    :dismiss(number) => @dismiss(number)
     :scribble(span, bytes) => @engine.scribble(span, bytes)
     :audit => {
       @engine.audit()
@@ -66,8 +76,8 @@ fn Session.handle(edit self, text: [u8]) -> Bool {
   true
 }
 
-fn Session.run_order(edit self, order: Order) {
-  outcome = orders.run(edit @engine, order)
+fn Session.run_order(edit self, order: Order, settles: Size?) {
+  outcome = orders.run(edit @engine, order, settles)
   @note_repairs()
   match outcome {
     :committed(number, shown) => {
@@ -77,6 +87,22 @@ fn Session.run_order(edit self, order: Order) {
     }
     :refused(reason) => @output.add("refused {order.name}: {reason}\n")
   }
+}
+
+fn Session.reenter(edit self, number: Size) {
+  dropped = @engine.dropped.get(number) else return @skip(number)
+  @run_order(script.parse_order(dropped.order), number)
+}
+
+fn Session.dismiss(edit self, number: Size) {
+  if not @engine.dropped.has(number) { return @skip(number) }
+  @engine.dismiss(number)
+  @output.add("dismissed {number}\n")
+}
+
+// This isn't an error, so that a script of reentries can be run again after a crash.
+fn Session.skip(edit self, number: Size) {
+  @output.add("skipped {number}: it isn't on the list of dropped orders\n")
 }
 
 fn Session.checkpoint(edit self) {
