@@ -7,6 +7,9 @@
   scribble, read only its good bytes or only wrote to it survives.
 - **Is a region suspect if the process died before it was audited?** It's taken to be. The scribble
   died with the process, but what it influenced is in the log, so the next start drops that too.
+- **What if a second scribble exactly undoes the first before an audit?** No checksum can see that,
+  so no region is suspect, and an order that read it in between survives. Catching it would take a
+  replay at every checkpoint. A replay that happens for another reason does drop that order.
 
 ## Rules that must always hold
 1. A page that fails its audit never reaches the data file.

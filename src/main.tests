@@ -159,3 +159,11 @@ test "a reentry that's refused stays listed, and one that's dropped is listed on
       == printed("dropped 2 a: need 0:0 >= 1; 1:0 += 1  # read stray bytes in 0:0-63")
   })
 }
+
+test "a scribble that's undone before an audit leaves no suspect, so nothing is dropped"
+    with scenarios {
+  with_store(() => {
+    expect run("scribble 0:0 07\norder a: 1:0 = 0:0\nscribble 0:0 00") == printed("committed 1 a")
+    expect run_command("dump db") == printed("1:0 = 7")
+  })
+}
