@@ -1,5 +1,9 @@
 // These tests run the real main on a simulated machine.
-import server/scenarios { CommandResult, read_file_bytes, run_command, write_file }
+import sim
+import server/scenarios {
+  CommandResult, check_all_or_nothing, check_concurrent, power_loss, read_file_bytes, run_command,
+  write_file,
+}
 
 // Runs a test's commands on a machine that has a store of four pages in the folder db.
 fn with_store(scene: fn()) {
@@ -165,5 +169,90 @@ test "a scribble that's undone before an audit leaves no suspect, so nothing is 
   with_store(() => {
     expect run("scribble 0:0 07\norder a: 1:0 = 0:0\nscribble 0:0 00") == printed("committed 1 a")
     expect run_command("dump db") == printed("1:0 = 7")
+  })
+}
+
+// The log is left out of comparisons, since it counts how often it has been replaced.
+fn check_survives_faults(command: Str, input: Str = "") {
+  check_all_or_nothing(command, input: input, reads: ["dump db", "dropped db"], ignored_files: [
+    "db/pages.log",
+  ])
+}
+
+test "whatever fails, a store is made whole or not at all" with scenarios {
+  scenarios.run(main, autostart: false, () => check_survives_faults("create db --pages 2"))
+}
+
+test "whatever fails, a repair after a crash ends the same way" with scenarios {
+  with_store(() => {
+    _ = run("{shop}crash")
+    check_survives_faults("run db")
+  })
+}
+
+test "whatever fails, a dropped order is reentered exactly once" with scenarios {
+  with_store(() => {
+    _ = run(shop)
+    check_survives_faults("run db", input: "reenter 3\n")
+  })
+}
+
+// The pages and the dropped orders that each number of the shop's orders comes to.
+fn shop_after(order_count: Int) -> (Text, Text) {
+  bo_dropped = "{shop_drops.lines()[0]}\n"
+  match order_count {
+    0 => ("", "")
+    1 => ("0:0 = 250\n0:64 = 400\n1:0 = 10\n", "")
+    2 => (shop_pages.trim_suffix("2:128 = 400\n"), "")
+    3 => (shop_pages.trim_suffix("2:128 = 400\n"), bo_dropped)
+    4 => (shop_pages, bo_dropped)
+    else => (shop_pages, "{shop_drops}\n")
+  }
+}
+
+test "whatever fails in a run with a repair, each reported order survives or is listed"
+    with scenarios {
+  with_store(() => {
+    script = each(shop[..], shop.replace("scribble", "checkpoint\nscribble")[..])
+    result = simulate(() => run(script))
+    reported = result.stdout.count("committed")
+    if result.exit_code == 0 { expect reported == 5 }
+
+    state = (run_command("dump db").stdout, run_command("dropped db").stdout)
+    expect any count in reported..6 { state == shop_after(count) }
+    power_loss()
+    expect (run_command("dump db").stdout, run_command("dropped db").stdout) == state
+  })
+}
+
+table Concurrent | arguments: Str | input: Str {
+  sell           | "run db"       | "order sell: 1:0 -= 1; show 1:0\n"
+  reenter        | "run db"       | "reenter 3\n"
+  list           | "dropped db"   | ""
+}
+
+test "two commands at once act as if one ran after the other" (
+  first: Concurrent,
+  second: Concurrent,
+) with scenarios {
+  with_store(() => {
+    _ = run(shop)
+    check_concurrent(
+      first.arguments,
+      second.arguments,
+      reads: ["dump db", "dropped db"],
+      busy: ["the store is in use"],
+      first_input: first.input,
+      second_input: second.input,
+    )
+  })
+}
+
+test "a damaged log is reported, and left as it is" with scenarios {
+  with_store(() => {
+    flip_bit("db/pages.log", 20)
+    damaged = contents("db/pages.log")
+    expect run("order a: 0:0 = 1") == failure("the log is damaged")
+    expect contents("db/pages.log") == damaged
   })
 }
