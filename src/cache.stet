@@ -26,8 +26,18 @@ fn Cache.page_to_edit(edit self, number: PageNumber) -> edit Page {
 
 pub fn Cache.region(self, id: RegionId) -> [u8] { @page(id.page).region(id.index) }
 
+pub spec fn Cache.is_sound_at(self, id: RegionId) -> Bool {
+  @pages.get(id.page) is some(held) and held.is_sound_at(id.index)
+}
+
 // Makes all of the writes, or makes none and returns false if one is to a damaged region.
 pub fn Cache.apply(edit self, writes: [Patch]) -> Bool {
+  claim result == every write in writes { (old self).is_sound_at(write.region) }
+  claim result or identical(self, old self)
+
+  // No write hides a scribble, or makes a good region look bad.
+  claim every id: RegionId { @is_sound_at(id) == (old self).is_sound_at(id) }
+
   if not writes.all(write => @page(write.region.page).is_sound_at(write.region.index)) {
     return false
   }
@@ -49,9 +59,24 @@ pub fn Cache.scribble(edit self, span: Span, bytes: [u8]) {
 // Returns the regions that don't match their checksums. It covers clean pages too, since an order
 // may have carried their bad bytes to a dirty one.
 pub fn Cache.audit(self) -> List<RegionId> {
+  claim every id: RegionId {
+    result.has(id) == (@pages.has(id.page) and not @is_sound_at(id))
+  }
+
   var suspects = List<RegionId>()
   for number, held in @pages {
+    invariant every id: RegionId {
+      suspects.has(id) == (@pages.has(id.page) and not _rest.has(id.page) and not @is_sound_at(id))
+    }
+
+    spec earlier = suspects
     for index in 0..regions_per_page {
+      invariant every id: RegionId {
+        suspects.has(id)
+          == (earlier.has(id)
+            or (id.page == number and id.index < index and not held.is_sound_at(id.index)))
+      }
+
       if not held.is_sound_at(index) { suspects.push(RegionId { page: number, index }) }
     }
   }

@@ -1,6 +1,6 @@
 // The data file, which is the pages' images one after another. Its size is fixed when it's made.
 import io
-import ./page { Page, PageNumber, image_size }
+import ./page { Page, PageNumber, image_size, passes_audit }
 
 pub type PageCount = Int where 1 <= it <= 1 << 32
 
@@ -19,7 +19,10 @@ pub type DataFile { file: io.File, pub readonly page_count: PageCount }
 
 // Every block is written here, so a later checkpoint only overwrites blocks that the disk has.
 pub fn create(path: Path, page_count: PageCount) {
-  io.save_with(path, add => for number in 0..page_count { add(Page.blank(u32(number)).image) })
+  io.save_with(
+    path,
+    add => for number in 0..page_count { add(Page.blank(u32(number)).audited_image()) },
+  )
 }
 
 pub fn open(path: Path) -> DataFile {
@@ -40,6 +43,9 @@ pub fn DataFile.read(self, number: PageNumber) -> Page {
 // Writes these of the pages in place, and syncs them. A crash can tear any of them, so the caller
 // has to have a durable copy.
 pub fn DataFile.save(self, numbers: [PageNumber], pages: Map<PageNumber, Page>) {
+  // A page that fails its audit never reaches the data file.
+  claim before io.File.write_at(_, _, image) { passes_audit(image) }
+
   for number in numbers {
     @file.write_at(Int(number) * image_size, pages[number].audited_image())
   }

@@ -3,9 +3,13 @@ import cli
 import io
 import ./data_file { PageCount }
 import ./engine
+import ./log
 import ./page
 import ./session
 import ./store
+
+// Only these write to a file in place, so DataFile.save's claim covers every update of a page.
+claim never uses io.File.write_at except [data_file.DataFile.save, log.Writer.sync]
 
 // A storage engine that detects stray writes to its pages, and undoes what they influenced.
 type Command =

@@ -61,6 +61,9 @@ pub fn Page.from_image(take image: List<u8>, number: PageNumber) -> Page? {
 // Returns the bytes to save. A stray write can come at any time, so even a page that has just
 // passed an audit gets another here.
 pub fn Page.audited_image(self) -> [u8] {
+  claim succeeds == passes_audit(@image)
+  claim if succeeds { result == @image }
+
   if not passes_audit(@image) { fail AuditFailed {} }
   @image
 }
@@ -75,6 +78,19 @@ pub fn Page.is_sound_at(self, index: RegionIndex) -> Bool { region_passes(@image
 // would vouch for any stray bytes in it.
 pub fn Page.write(edit self, index: RegionIndex, start: Size, bytes: [u8]) {
   require start + bytes.size <= region_size
+  proved require @is_sound_at(index)
+  claim @is_sound_at(index)
+  claim every other: RegionIndex { @is_sound_at(other) == (old self).is_sound_at(other) }
+  claim every other: RegionIndex {
+    every at in 0..region_size {
+      @region(other)[at]
+        == if other == index and start <= at < start + bytes.size {
+          bytes[at - start]
+        } else {
+          (old self).region(other)[at]
+        }
+    }
+  }
 
   at = index * region_size + start
   @image[at..at + bytes.size].copy_from(bytes)
@@ -86,5 +102,22 @@ pub fn Page.write(edit self, index: RegionIndex, start: Size, bytes: [u8]) {
 pub fn Page.scribble(edit self, offset: Size, bytes: [u8]) {
   require offset + bytes.size <= usable_size
 
+  // A change to one byte of a good region is always caught. A longer one could match by chance.
+  claim if bytes.size == 1
+      and bytes[0] != (old @image)[offset]
+      and (old self).is_sound_at(offset / region_size) {
+    not @is_sound_at(offset / region_size)
+  }
+
+  spec index = offset / region_size
+  spec before = self
   @image[offset..offset + bytes.size].copy_from(bytes)
+
+  prove if bytes.size == 1 {
+    @region(index) == before.region(index).with_item_at(offset % region_size, bytes[0])
+  }
+
+  proof if bytes.size == 1 {
+    crc.crc32c_shows_change(0, before.region(index), offset % region_size, bytes[0])
+  }
 }
