@@ -29,3 +29,13 @@ pub fn Span.each_region(self, visit: fn(RegionId, Size, Size)) {
     visit(RegionId { page: @page, index }, max(@offset - base, 0), min(end - base, region_size))
   }
 }
+
+// The value of a region's byte once these writes are made, if it was `before`.
+pub spec fn byte_after(writes: [Patch], id: RegionId, at: Int, before: u8) -> u8 {
+  last = writes.last() else return before
+  if last.region == id and last.start <= at < last.start + last.bytes.size {
+    return last.bytes[at - last.start]
+  }
+
+  byte_after(writes[..writes.size - 1], id, at, before)
+}

@@ -1,6 +1,6 @@
 // The pages that are in memory, where a stray write can reach them.
-import ./address { Patch, RegionId, Span }
-import ./page { Page, PageNumber, regions_per_page }
+import ./address { Patch, RegionId, Span, byte_after }
+import ./page { Page, PageNumber, region_size, regions_per_page }
 
 pub type Cache {
   pub readonly pages: Map<PageNumber, Page> = Map(),
@@ -30,10 +30,26 @@ pub spec fn Cache.is_sound_at(self, id: RegionId) -> Bool {
   @pages.get(id.page) is some(held) and held.is_sound_at(id.index)
 }
 
+pub spec fn Cache.byte(self, id: RegionId, at: Int) -> u8 {
+  if @pages.get(id.page) is some(held) and 0 <= at < region_size {
+    held.region(id.index)[at]
+  } else {
+    0
+  }
+}
+
 // Makes all of the writes, or makes none and returns false if one is to a damaged region.
 pub fn Cache.apply(edit self, writes: [Patch]) -> Bool {
   claim result == every write in writes { (old self).is_sound_at(write.region) }
   claim result or identical(self, old self)
+
+  claim if result {
+    every id: RegionId {
+      every at in 0..region_size {
+        @byte(id, at) == byte_after(writes, id, at, (old self).byte(id, at))
+      }
+    }
+  }
 
   // No write hides a scribble, or makes a good region look bad.
   claim every id: RegionId { @is_sound_at(id) == (old self).is_sound_at(id) }
@@ -42,7 +58,13 @@ pub fn Cache.apply(edit self, writes: [Patch]) -> Bool {
     return false
   }
 
-  for write in writes {
+  for done, write in writes {
+    invariant every id: RegionId {
+      every at in 0..region_size {
+        @byte(id, at) == byte_after(writes[..done], id, at, (old self).byte(id, at))
+      }
+    }
+
     @page_to_edit(write.region.page).write(write.region.index, write.start, write.bytes)
     @dirty.add(write.region.page)
   }
