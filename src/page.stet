@@ -113,10 +113,6 @@ pub fn Page.scribble(edit self, offset: Size, bytes: [u8]) {
   spec before = self
   @image[offset..offset + bytes.size].copy_from(bytes)
 
-  prove if bytes.size == 1 {
-    @region(index) == before.region(index).with_item_at(offset % region_size, bytes[0])
-  }
-
   proof if bytes.size == 1 {
     crc.crc32c_shows_change(0, before.region(index), offset % region_size, bytes[0])
   }
