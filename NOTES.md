@@ -20,3 +20,21 @@
 5. Every other order that was reported as committed survives, whole, even if the power fails or the
    repair itself is killed.
 6. A dropped order stays on the list until it's reentered or dismissed, and is never reentered twice.
+
+## Other rules
+- A store has one process at a time. Another fails at once with "the store is in use".
+- A store keeps the number of pages that it was created with.
+- Every command first recovers a store that wasn't stopped cleanly, which may drop orders.
+- A checkpoint also happens between lines when the log passes 64 MiB, or more pages are in memory
+  than `--cache` allows (16,384, or 64 MiB, by default). In the second case the cache is emptied.
+- An order that would write to a damaged region sets off the repair first, and then runs on the
+  repaired pages.
+- An order that only reads is logged too, and is dropped if it was shown bad bytes.
+- An order is refused if a `need` fails, a result overflows or it names a page that isn't there. It
+  isn't logged, so it's never listed, even if bad bytes were why it was refused.
+- A reentered order runs on today's pages under a new number. If it's refused, it stays listed.
+  Reentering or dismissing a number that isn't listed prints `skipped`. A dismissal uses up a number.
+- A bad line ends the run, and the orders before it stand.
+- An order that wasn't reported before a kill or a failure may or may not have committed.
+- Damage to the files is reported, and isn't repaired. The exception is the log's last batch after a
+  crash, where damage looks like an unfinished write, so that batch is discarded.
