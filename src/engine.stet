@@ -177,10 +177,7 @@ pub fn Engine.is_checkpoint_due(self) -> Bool {
 // Audits every page in memory, and repairs the store if one fails.
 pub fn Engine.audit(edit self) {
   suspects = @cache.audit()
-  if suspects.is_empty() { return }
-
-  @sync()
-  @rebuild(log.parse(io.read(@log_path)), suspects)
+  if not suspects.is_empty() { @rebuild(@writer.read_back(), suspects) }
 }
 
 pub fn Engine.checkpoint(edit self) {

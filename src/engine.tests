@@ -171,3 +171,11 @@ test "a scribble between a transaction's two reads drops it" {
   engine.audit()
   expect engine.dropped.keys() == [1]
 }
+
+test "a repair doesn't take damage to the log's last batch for a torn write" {
+  var engine = store_with_spread_damage()
+  edit saved = Fs.files["db/pages.log"]
+  saved[saved.size - 1] ^= 1
+
+  expect engine.audit() fails log.LogDamaged {}
+}

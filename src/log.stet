@@ -46,6 +46,8 @@ pub type Contents {
   pub readonly pages: Map<PageNumber, Page>,
   // True if nothing follows the head, not even part of a frame, as after a clean stop.
   pub readonly is_bare: Bool,
+  // Where the last whole frame ends.
+  end: Size,
   batches: List<List<u8>>,
 }
 
@@ -72,7 +74,7 @@ pub fn parse(log: [u8]) -> Contents {
   while next_frame(log, head.generation, edit offset) is some(batch) { batches.push(batch) }
   if frames.has_frame_after(log, head.generation, offset) { fail LogDamaged {} }
 
-  Contents { head, pages, is_bare, batches }
+  Contents { head, pages, is_bare, end: offset, batches }
 }
 
 pub fn Contents.each_entry<E>(self, visit: fn(Entry) fails E) {
@@ -130,4 +132,13 @@ pub fn Writer.sync(edit self) {
   @file.sync()
   @synced_size += frame.size
   @batch.clear()
+}
+
+// Syncs the log and reads it all back. There has been no crash, so a bad last batch is damage.
+pub fn Writer.read_back(edit self) -> Contents {
+  @sync()
+  contents = parse(@file.read_all())
+  if contents.end != @synced_size { fail LogDamaged {} }
+
+  contents
 }
