@@ -29,6 +29,8 @@
   than `--cache` allows (16,384, or 64 MiB, by default). In the second case the cache is emptied.
 - An order that would write to a damaged region sets off the repair first, and then runs on the
   repaired pages.
+- Damage to a checksum is reported as its region, and to a page's trailer as `suspect PAGE:4080-4095`.
+  Either sets off a repair, but neither drops an order, since no order can read those bytes.
 - An order that only reads is logged too, and is dropped if it was shown bad bytes.
 - An order is refused if a `need` fails, a result overflows or it names a page that isn't there. It
   isn't logged, so it's never listed, even if bad bytes were why it was refused.

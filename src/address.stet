@@ -1,6 +1,6 @@
 // Ways to name bytes in the store.
 import bytes { Bytes }
-import ./page { PageNumber, RegionIndex, region_size, usable_size }
+import ./page { PageNumber, RegionIndex, image_size, region_size, trailer_at, usable_size }
 
 // A run of bytes in one page, as a caller names it.
 pub data Span { page: PageNumber, offset: Size, size: Size }
@@ -14,6 +14,25 @@ pub RegionId is Shown {
   fn text(self) -> Text {
     first = @index * region_size
     "{@page}:{first}-{first + region_size - 1}"
+  }
+}
+
+// A part of a page that fails its audit. A region's checksum counts as part of that region.
+pub type Suspect = region(RegionId) | trailer(PageNumber)
+
+pub Suspect is Shown {
+  fn text(self) -> Text {
+    match self {
+      :region(id) => "{id}"
+      :trailer(number) => "{number}:{trailer_at}-{image_size - 1}"
+    }
+  }
+}
+
+pub fn Suspect.page(self) -> PageNumber {
+  match self {
+    :region(id) => id.page
+    :trailer(number) => number
   }
 }
 

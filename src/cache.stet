@@ -1,5 +1,5 @@
 // The pages that are in memory, where a stray write can reach them.
-import ./address { Patch, RegionId, Span, byte_after }
+import ./address { Patch, RegionId, Suspect, byte_after }
 import ./page { Page, PageNumber, region_size, regions_per_page }
 
 pub type Cache {
@@ -30,6 +30,13 @@ pub spec fn Cache.is_sound_at(self, id: RegionId) -> Bool {
   @pages.get(id.page) is some(held) and held.is_sound_at(id.index)
 }
 
+pub spec fn Cache.is_damaged_at(self, part: Suspect) -> Bool {
+  @pages.get(part.page()) is some(held) and match part {
+    :region(id) => not held.is_sound_at(id.index)
+    :trailer(number) => not held.has_trailer_of(number)
+  }
+}
+
 pub spec fn Cache.byte(self, id: RegionId, at: Int) -> u8 {
   if @pages.get(id.page) is some(held) and 0 <= at < region_size {
     held.region(id.index)[at]
@@ -53,6 +60,9 @@ pub fn Cache.apply(edit self, writes: [Patch]) -> Bool {
 
   // No write hides a scribble, or makes a good region look bad.
   claim every id: RegionId { @is_sound_at(id) == (old self).is_sound_at(id) }
+  claim every number: PageNumber {
+    @is_damaged_at(:trailer(number)) == (old self).is_damaged_at(:trailer(number))
+  }
 
   if not writes.all(write => @page(write.region.page).is_sound_at(write.region.index)) {
     return false
@@ -72,38 +82,39 @@ pub fn Cache.apply(edit self, writes: [Patch]) -> Bool {
   true
 }
 
-pub fn Cache.scribble(edit self, span: Span, bytes: [u8]) {
-  require bytes.size == span.size
-
-  @page_to_edit(span.page).scribble(span.offset, bytes)
+pub fn Cache.scribble(edit self, number: PageNumber, offset: Size, bytes: [u8]) {
+  @page_to_edit(number).scribble(offset, bytes)
 }
 
-// Returns the regions that don't match their checksums. It covers clean pages too, since an order
-// may have carried their bad bytes to a dirty one.
-pub fn Cache.audit(self) -> List<RegionId> {
-  claim every id: RegionId {
-    result.has(id) == (@pages.has(id.page) and not @is_sound_at(id))
-  }
+// Returns the parts of pages that are damaged. It covers clean pages too, since an order may have
+// carried their bad bytes to a dirty one.
+pub fn Cache.audit(self) -> List<Suspect> {
+  claim every part: Suspect { result.has(part) == @is_damaged_at(part) }
 
-  var suspects = List<RegionId>()
+  var suspects = List<Suspect>()
   for number, held in @pages {
-    invariant every id: RegionId {
-      suspects.has(id) == (@pages.has(id.page) and not _rest.has(id.page) and not @is_sound_at(id))
+    invariant every part: Suspect {
+      suspects.has(part) == (not _rest.has(part.page()) and @is_damaged_at(part))
     }
 
     spec earlier = suspects
     for index in 0..regions_per_page {
-      invariant every id: RegionId {
-        suspects.has(id)
-          == (earlier.has(id)
-            or (id.page == number and id.index < index and not held.is_sound_at(id.index)))
+      invariant every part: Suspect {
+        suspects.has(part)
+          == (earlier.has(part)
+            or (part is :region(id)
+              and id.page == number
+              and id.index < index
+              and not held.is_sound_at(id.index)))
       }
 
-      if not held.is_sound_at(index) { suspects.push(RegionId { page: number, index }) }
+      if not held.is_sound_at(index) { suspects.push(:region(RegionId { page: number, index })) }
     }
+
+    if not held.has_trailer_of(number) { suspects.push(:trailer(number)) }
   }
 
-  suspects.sort_by(region => region.page)
+  suspects.sort_by(part => part.page())
   suspects
 }
 

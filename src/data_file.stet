@@ -21,7 +21,7 @@ pub type DataFile { file: io.File, pub readonly page_count: PageCount }
 pub fn create(path: Path, page_count: PageCount) {
   io.save_with(
     path,
-    add => for number in 0..page_count { add(Page.blank(u32(number)).audited_image()) },
+    add => for number in 0..page_count { add(Page.blank(u32(number)).audited_image(u32(number))) },
   )
 }
 
@@ -43,11 +43,13 @@ pub fn DataFile.read(self, number: PageNumber) -> Page {
 // Writes these of the pages in place, and syncs them. A crash can tear any of them, so the caller
 // has to have a durable copy.
 pub fn DataFile.save(self, numbers: [PageNumber], pages: Map<PageNumber, Page>) {
-  // A page that fails its audit never reaches the data file.
-  claim before io.File.write_at(_, _, image) { passes_audit(image) }
+  // A page that fails its audit never reaches the data file, and nor does one in the wrong place.
+  claim before io.File.write_at(_, at, image) {
+    at % image_size == 0 and u32.of(at / image_size) is some(number) and passes_audit(image, number)
+  }
 
   for number in numbers {
-    @file.write_at(Int(number) * image_size, pages[number].audited_image())
+    @file.write_at(Int(number) * image_size, pages[number].audited_image(number))
   }
 
   @file.sync()

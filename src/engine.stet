@@ -3,7 +3,7 @@
 // The data file changes only at a checkpoint, so it and the log can always rebuild the pages
 // without trusting anything that's in memory. After a failure, drop the Engine and open it again.
 import io
-import ./address { RegionId, Span }
+import ./address { Span, Suspect }
 import ./cache { Cache }
 import ./data_file { DataFile }
 import ./log { Dropped, Entry, Head }
@@ -24,7 +24,7 @@ pub NoSuchPage is Shown {
 }
 
 // What a repair found and did. There are no suspects if it was the recovery after a crash.
-pub data Repair { suspects: List<RegionId>, replayed: Size, dropped: List<Dropped> }
+pub data Repair { suspects: List<Suspect>, replayed: Size, dropped: List<Dropped> }
 
 // A transaction that would write to a damaged region isn't committed. The store is repaired, and
 // the caller can then run it again.
@@ -63,7 +63,7 @@ pub fn open(folder: Path, limits: Limits = Limits {}) -> Engine {
 
 // Goes back to the log's checkpoint, replays the entries that no bad byte influenced, and saves the
 // result as a new checkpoint. Until that's saved the log is as it was, so this can be begun again.
-fn Engine.rebuild(edit self, contents: log.Contents, suspects: [RegionId]) {
+fn Engine.rebuild(edit self, contents: log.Contents, suspects: [Suspect]) {
   @cache = Cache.new()
   @next_number = contents.head.next_number
   @checkpoint_number = @next_number
@@ -165,9 +165,9 @@ pub fn Engine.each_saved_page(self, visit: fn(PageNumber, Page)) {
 }
 
 // Plays the bug, by changing a page in memory behind the engine's back.
-pub fn Engine.scribble(edit self, span: Span, bytes: [u8]) {
-  @load(span.page)
-  @cache.scribble(span, bytes)
+pub fn Engine.scribble(edit self, number: PageNumber, offset: Size, bytes: [u8]) {
+  @load(number)
+  @cache.scribble(number, offset, bytes)
 }
 
 pub fn Engine.is_checkpoint_due(self) -> Bool {

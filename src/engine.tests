@@ -1,4 +1,5 @@
 import system { FakeDisk }
+import ./address { RegionId }
 import ./helpers { span }
 
 with Fs, Disk, FileInfo, FileControl = FakeDisk.new()
@@ -61,7 +62,7 @@ test "the data file refuses a page that fails its audit" {
   var engine = new_store()
   before = io.read("db/pages.db")
   _ = engine.put([1], 7)
-  engine.scribble(span(1, 900, 1), "x")
+  engine.scribble(1, each(900, 3840, 4080, 4095), "x")
 
   expect engine.file.save([1], engine.cache.pages) fails AuditFailed {}
   expect io.read("db/pages.db") == before
@@ -101,7 +102,7 @@ fn store_with_spread_damage() -> Engine {
   var engine = new_store()
   _ = engine.put([0], 5)
   _ = engine.carry(0, 3)
-  engine.scribble(span(0, 0, 1), [99])
+  engine.scribble(0, 0, [99])
   _ = engine.carry(0, 1)
   _ = engine.carry(1, 2)
   _ = engine.put([1], 6)
@@ -122,7 +123,7 @@ test "a checkpoint repairs a scribble, and drops just what it influenced" {
   var engine = store_with_spread_damage()
   engine.checkpoint()
   expect engine.take_repairs()
-    == [Repair { suspects: [first_region(0)], replayed: 4, dropped: spread_drops() }]
+    == [Repair { suspects: [:region(first_region(0))], replayed: 4, dropped: spread_drops() }]
   _ = take engine
 
   expect saved_bytes() == [5, 6, 0, 6]
@@ -155,16 +156,17 @@ test "power cuts in a repair, and then in its recovery, change nothing" {
 
 test "a write to a damaged region sets off a repair, and can then be run again" {
   var engine = new_store()
-  engine.scribble(span(1, 9, 1), "x")
+  engine.scribble(1, 9, "x")
   expect engine.put([0, 1], 7) == :run_again
-  expect engine.take_repairs() == [Repair { suspects: [first_region(1)], replayed: 0, dropped: [] }]
+  expect engine.take_repairs()
+    == [Repair { suspects: [:region(first_region(1))], replayed: 0, dropped: [] }]
   expect engine.put([0, 1], 7) == :committed(1)
 }
 
 test "a scribble between a transaction's two reads drops it" {
   var engine = new_store(), transaction = Transaction.new()
   _ = engine.read(edit transaction, span(0, 0, 8))
-  engine.scribble(span(0, 3, 1), "x")
+  engine.scribble(0, 3, "x")
   _ = engine.read(edit transaction, span(0, 0, 8))
   expect engine.commit(transaction, "twice") == :committed(1)
 

@@ -95,7 +95,7 @@ pub fn replace(path: Path, head: Head, pages: Map<PageNumber, Page>) {
 
     var offset = first.size
     for number in head.saved_pages {
-      frame = frames.wrap(pages[number].audited_image(), head.generation, offset)
+      frame = frames.wrap(pages[number].audited_image(number), head.generation, offset)
       add(frame)
       offset += frame.size
     }

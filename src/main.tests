@@ -100,6 +100,17 @@ test "an order that would write to a damaged region runs on the repaired one" wi
   })
 }
 
+test "a scribble on a checksum or a page's trailer is repaired, and drops nothing" with scenarios {
+  with_store(() => {
+    (offset, suspect) =
+      each((3840, "0-63"), (4079, "3776-3839"), (4080, "4080-4095"), (4095, "4080-4095"))
+    expect run("order a: 1:0 = 5\nscribble 1:{offset} ff\norder b: 1:64 = 1:0") == printed(
+      "committed 1 a\ncommitted 2 b\nsuspect 1:{suspect}\nrepaired: 2 replayed, 0 dropped"
+    )
+    expect run_command("dump db") == printed("1:0 = 5\n1:64 = 5")
+  })
+}
+
 test "a refused order changes nothing" with scenarios {
   with_store(() => {
     script = """

@@ -11,7 +11,7 @@ pub const usable_size = regions_per_page * region_size
 pub const image_size = 4096
 
 const checksums_at = usable_size
-const trailer_at = checksums_at + 4 * regions_per_page
+pub const trailer_at = checksums_at + 4 * regions_per_page
 const mark = "stray page 1"
 
 pub type PageNumber = u32
@@ -36,35 +36,46 @@ pub fn region_passes(image: [u8], index: RegionIndex) -> Bool {
   crc.crc32c(0, image[start..start + region_size]) == image.load_le32(checksums_at + 4 * index)
 }
 
-pub fn passes_audit(image: [u8]) -> Bool {
-  image.size == image_size and every index in 0..regions_per_page { region_passes(image, index) }
+fn trailer_passes(image: [u8], number: PageNumber) -> Bool {
+  require image.size == image_size
+
+  image.load_le32(trailer_at) == number and image[trailer_at + 4..] == mark.bytes
 }
 
-fn trailer(number: PageNumber) -> List<u8> { concat([number.le_bytes(), mark]) }
+// Saving and loading both ask this, so that whatever is saved can be loaded.
+pub fn passes_audit(image: [u8], number: PageNumber) -> Bool {
+  image.size == image_size
+    and trailer_passes(image, number)
+    and every index in 0..regions_per_page { region_passes(image, index) }
+}
 
 // Returns a page of zeros.
 pub fn Page.blank(number: PageNumber) -> Page {
   var image = List.filled(usable_size, u8(0))
   checksum = crc.crc32c(0, image[..region_size])
   for _ in 0..regions_per_page { image.put_le32(checksum) }
-  image.append(trailer(number))
+  image.put_le32(number)
+  image.extend(mark)
 
   Page { image }
 }
 
 // Returns none if the bytes are damaged, or are those of another page.
 pub fn Page.from_image(take image: List<u8>, number: PageNumber) -> Page? {
-  if not passes_audit(image) or image[trailer_at..] != trailer(number) { return none }
+  claim (result is not none) == passes_audit(old image, number)
+  claim if result is some(loaded) { loaded.image == old image }
+
+  if not passes_audit(image, number) { return none }
   Page { image }
 }
 
 // Returns the bytes to save. A stray write can come at any time, so even a page that has just
 // passed an audit gets another here.
-pub fn Page.audited_image(self) -> [u8] {
-  claim succeeds == passes_audit(@image)
+pub fn Page.audited_image(self, number: PageNumber) -> [u8] {
+  claim succeeds == passes_audit(@image, number)
   claim if succeeds { result == @image }
 
-  if not passes_audit(@image) { fail AuditFailed {} }
+  if not passes_audit(@image, number) { fail AuditFailed {} }
   @image
 }
 
@@ -74,6 +85,8 @@ pub fn Page.region(self, index: RegionIndex) -> [u8] {
 
 pub fn Page.is_sound_at(self, index: RegionIndex) -> Bool { region_passes(@image, index) }
 
+pub fn Page.has_trailer_of(self, number: PageNumber) -> Bool { trailer_passes(@image, number) }
+
 // The proper way to change a page. The caller has to audit the region first, since a new checksum
 // would vouch for any stray bytes in it.
 pub fn Page.write(edit self, index: RegionIndex, start: Size, bytes: [u8]) {
@@ -81,6 +94,7 @@ pub fn Page.write(edit self, index: RegionIndex, start: Size, bytes: [u8]) {
   proved require @is_sound_at(index)
   claim @is_sound_at(index)
   claim every other: RegionIndex { @is_sound_at(other) == (old self).is_sound_at(other) }
+  claim every number: PageNumber { @has_trailer_of(number) == (old self).has_trailer_of(number) }
   claim every other: RegionIndex {
     every at in 0..region_size {
       @region(other)[at]
@@ -98,22 +112,32 @@ pub fn Page.write(edit self, index: RegionIndex, start: Size, bytes: [u8]) {
   @image.store_le32(checksums_at + 4 * index, checksum)
 }
 
-// Plays the bug: changes bytes, and leaves the checksums as they were.
+// Plays the bug: changes any of the page's bytes, and makes no new checksum.
 pub fn Page.scribble(edit self, offset: Size, bytes: [u8]) {
-  require offset + bytes.size <= usable_size
+  require offset + bytes.size <= image_size
+
+  spec changes_one_byte = bytes.size == 1 and bytes[0] != (old @image)[offset]
 
   // A change to one byte of a good region is always caught. A longer one could match by chance.
-  claim if bytes.size == 1
-      and bytes[0] != (old @image)[offset]
+  claim if changes_one_byte
+      and offset < usable_size
       and (old self).is_sound_at(offset / region_size) {
     not @is_sound_at(offset / region_size)
   }
 
-  spec index = offset / region_size
+  // The audit covers all 4,096 bytes.
+  claim every number: PageNumber {
+    if changes_one_byte and passes_audit(old @image, number) { not passes_audit(@image, number) }
+  }
+
   spec before = self
   @image[offset..offset + bytes.size].copy_from(bytes)
 
-  proof if bytes.size == 1 {
-    crc.crc32c_shows_change(0, before.region(index), offset % region_size, bytes[0])
+  proof if bytes.size == 1 and offset < usable_size {
+    crc.crc32c_shows_change(0, before.region(offset / region_size), offset % region_size, bytes[0])
+  } else if changes_one_byte and offset < trailer_at {
+    index = (offset - checksums_at) / 4
+    prove @region(index) == before.region(index)
+    prove not (before.is_sound_at(index) and @is_sound_at(index))
   }
 }

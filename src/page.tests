@@ -15,7 +15,7 @@ test "a page that only had proper writes passes its audit" (writes: List<(Region
     expect page.region(index).le16(start) == value
   }
 
-  expect passes_audit(page.image)
+  expect passes_audit(page.image, 7)
   expect Page.from_image(page.image, 7) == page
 }
 
@@ -24,7 +24,7 @@ test "a flipped bit anywhere fails just its own region" {
     var page = Page.blank(0)
     page.scribble(offset, [u8(1) << (offset % 8)])
     expect failing_regions(page) == [offset / region_size]
-    expect not passes_audit(page.image)
+    expect not passes_audit(page.image, 0)
   }
 }
 

@@ -1,7 +1,7 @@
 // Parses the lines that `stray run` takes. README.md describes them.
 import codec
 import ./address { Span }
-import ./page { usable_size }
+import ./page { PageNumber, image_size, usable_size }
 
 pub const number_size = 8
 
@@ -9,7 +9,7 @@ pub type Line =
   | order(Order)
   | reenter(Size)
   | dismiss(Size)
-  | scribble(Span, List<u8>)
+  | scribble(PageNumber, offset: Size, List<u8>)
   | audit
   | checkpoint
   | crash
@@ -37,6 +37,7 @@ pub table SyntaxError | message: LogLine {
   bad_order_number    | "expected the number of a dropped order"
   bad_hex             | "expected bytes, as pairs of hex digits"
   outside_page        | "expected 1 or more bytes, within the 3,840 of a page"
+  outside_image       | "expected a scribble within the 4,096 bytes of a page and its checksums"
 }
 
 // Returns none for a line that's blank, or only a comment.
@@ -51,7 +52,12 @@ pub fn parse_line(line: [u8]) -> Line? {
     ["dismiss", number] => :dismiss(parse_order_number(number))
     ["scribble", place, hex] => {
       bytes = parse_hex(hex)
-      :scribble(parse_span(place, bytes.size), bytes)
+      (number, offset) = parse_place(place)
+      if bytes.size > image_size or offset > u64(image_size - bytes.size) {
+        fail SyntaxError.outside_image
+      }
+
+      :scribble(number, Int(offset), bytes)
     }
     ["audit"] => :audit
     ["checkpoint"] => :checkpoint
@@ -123,13 +129,19 @@ fn parse_order_number(word: Str) -> Size {
 
 fn parse_hex(word: Str) -> List<u8> { codec.from_hex(word) else fail SyntaxError.bad_hex }
 
-fn parse_span(place: Str, size: Int) -> Span {
+fn parse_place(place: Str) -> (PageNumber, u64) {
   (page_digits, some(offset_digits)) = place.cut(':') else fail SyntaxError.bad_place
-  page_number = page_digits.to_u64() else fail SyntaxError.bad_place
+  number = page_digits.to_u64() else fail SyntaxError.bad_place
   offset = offset_digits.to_u64() else fail SyntaxError.bad_place
+
+  (u32.of(number) else fail SyntaxError.bad_place, offset)
+}
+
+fn parse_span(place: Str, size: Int) -> Span {
+  (number, offset) = parse_place(place)
   if size < 1 or size > usable_size or offset > u64(usable_size - size) {
     fail SyntaxError.outside_page
   }
 
-  Span { page: u32.of(page_number) else fail SyntaxError.bad_place, offset: Int(offset), size }
+  Span { page: number, offset: Int(offset), size }
 }

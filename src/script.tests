@@ -13,7 +13,7 @@ test "each kind of step is read" {
   expect parse_line("  order\t{text}  # a note") == :order(Order { name: "ann", steps, text })
 }
 
-expect parse_line("scribble 2:63 00Ff") == :scribble(span(2, 63, 2), [0, 0xff])
+expect parse_line("scribble 2:63 00Ff") == :scribble(2, 63, [0, 0xff])
 expect parse_line("audit") == :audit
 expect parse_line("checkpoint") == :checkpoint
 expect parse_line("crash") == :crash
@@ -45,4 +45,8 @@ test error_in {
   "order a: read 0:0 0"                => :outside_page
   "order a: read 0:0 3840"             => none
   "order a: read 0:0 3841"             => :outside_page
+  "order a: write 0:3840 ff"           => :outside_page
+  "scribble 0:4095 ff"                 => none
+  "scribble 0:4095 ffff"               => :outside_image
+  "scribble x:0 ff"                    => :bad_place
 }

@@ -60,7 +60,7 @@ fn Session.handle(edit self, text: [u8]) -> Bool {
     :order(order) => @run_order(order, none)
     :reenter(number) => @reenter(number)
     :dismiss(number) => @dismiss(number)
-    :scribble(span, bytes) => @engine.scribble(span, bytes)
+    :scribble(number, offset, bytes) => @engine.scribble(number, offset, bytes)
     :audit => {
       @engine.audit()
       @note_repairs()
@@ -120,7 +120,7 @@ fn Session.flush(edit self) {
 
 fn Session.note_repairs(edit self) {
   for repair in @engine.take_repairs() {
-    for region in repair.suspects { @output.add("suspect {region}\n") }
+    for part in repair.suspects { @output.add("suspect {part}\n") }
     for order in repair.dropped { @output.add("{describe(order)}\n") }
     @output.add("repaired: {repair.replayed} replayed, {repair.dropped.size} dropped\n")
   }

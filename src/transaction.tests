@@ -2,7 +2,7 @@ import ./helpers { blank_cache, patch, span }
 
 test "a read is noted for each region, without the transaction's own bytes" {
   var cache = blank_cache(1), transaction = Transaction.new()
-  cache.scribble(span(0, 61, 6), "abcdef")
+  cache.scribble(0, 61, "abcdef")
   transaction.write(span(0, 62, 1), "X")
   expect transaction.read(cache, span(0, 61, 6)) == "aXcdef".bytes
   expect transaction.reads == [patch(0, 61, "a"), patch(0, 63, "c"), patch(0, 64, "def")]
