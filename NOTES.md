@@ -38,5 +38,10 @@
   Reentering or dismissing a number that isn't listed prints `skipped`. A dismissal uses up a number.
 - A bad line ends the run, and the orders before it stand.
 - An order that wasn't reported before a kill or a failure may or may not have committed.
-- Damage to the files is reported, and isn't repaired. The exception is the log's last batch after a
-  crash, where damage looks like an unfinished write, so that batch is discarded.
+- Damage to the files is reported, and isn't repaired. Every command reports a data file of the wrong
+  size. A page that's damaged, or isn't the one last saved (as when an older copy of either file is
+  put back), is reported when it's read, and `dump` reads them all.
+- Some damage can't be told from a normal history, and isn't reported: a log that's damaged or cut
+  short at its end after a crash, whose last batches are discarded, and an older copy of the log
+  whose pages are still those in the data file.
+- A store from before the log described the data file is taken as it's found, once, when it's opened.

@@ -1,21 +1,28 @@
 // The data file, which is the pages' images one after another. Its size is fixed when it's made.
 import io
+import ./manifest { Manifest, PageCount, fingerprint }
 import ./page { Page, PageNumber, image_size, passes_audit }
 
-pub type PageCount = Int where 1 <= it <= 1 << 32
-
-pub type DataFileError = wrong_size | damaged_page(PageNumber)
+pub type DataFileError =
+  | wrong_size
+  | wrong_page_count(found: Size, expected: PageCount)
+  | damaged_page(PageNumber)
+  | wrong_version(PageNumber)
 
 pub DataFileError is Shown {
   fn text(self) -> LogLine {
     match self {
       :wrong_size => "the data file is damaged: it isn't a whole number of pages"
+      :wrong_page_count(found, expected) =>
+        "the data file is damaged: its page count is {found}, and should be {expected}"
       :damaged_page(number) => "the data file is damaged: page {number} fails its audit"
+      :wrong_version(number) =>
+        "the data file doesn't match the log: page {number} isn't as it was last saved"
     }
   }
 }
 
-pub type DataFile { file: io.File, pub readonly page_count: PageCount }
+pub type DataFile { file: io.File, pub readonly manifest: Manifest }
 
 // Every block is written here, so a later checkpoint only overwrites blocks that the disk has.
 pub fn create(path: Path, page_count: PageCount) {
@@ -25,19 +32,55 @@ pub fn create(path: Path, page_count: PageCount) {
   )
 }
 
-pub fn open(path: Path) -> DataFile {
+// The log of an older release has no manifest, so then the file is taken as it's found.
+pub fn open(path: Path, expected: Manifest?) -> DataFile {
+  claim if succeeds and expected is some(manifest) {
+    result.manifest == manifest
+      and last io.File.size returned size
+      and size == manifest.page_count * image_size
+  }
+
   file = io.open_to_write(path, create: false)
   size = file.size()
   if size % image_size != 0 { fail DataFileError.wrong_size }
-  page_count = PageCount.of(size / image_size) else fail DataFileError.wrong_size
+  found = size / image_size
+  manifest = expected else survey(file, PageCount.of(found) else fail DataFileError.wrong_size)
+  if found != manifest.page_count {
+    fail DataFileError.wrong_page_count(found, manifest.page_count)
+  }
 
-  DataFile { file, page_count }
+  DataFile { file, manifest }
+}
+
+// A page that fails its audit is left to be reported when it's read.
+fn survey(file: io.File, page_count: PageCount) -> Manifest {
+  var manifest = Manifest { page_count }
+  for number in 0..page_count { manifest.record(u32(number), read_image(file, u32(number))) }
+  manifest
+}
+
+fn read_image(file: io.File, number: PageNumber) -> List<u8> {
+  file.read_exact(Int(number) * image_size, image_size) else fail DataFileError.damaged_page(number)
 }
 
 pub fn DataFile.read(self, number: PageNumber) -> Page {
-  image = @file.read_exact(Int(number) * image_size, image_size)
-    else fail DataFileError.damaged_page(number)
-  Page.from_image(image, number) else fail DataFileError.damaged_page(number)
+  claim if succeeds {
+    passes_audit(result.image, number)
+      and fingerprint(result.image) == @manifest.fingerprint_of(number)
+  }
+
+  loaded =
+    Page.from_image(read_image(@file, number), number) else fail DataFileError.damaged_page(number)
+  if fingerprint(loaded.image) != @manifest.fingerprint_of(number) {
+    fail DataFileError.wrong_version(number)
+  }
+
+  loaded
+}
+
+// Puts these of the pages in the manifest. That goes to the log before they're saved.
+pub fn DataFile.record(edit self, numbers: [PageNumber], pages: Map<PageNumber, Page>) {
+  for number in numbers { @manifest.record(number, pages[number].image) }
 }
 
 // Writes these of the pages in place, and syncs them. A crash can tear any of them, so the caller

@@ -32,7 +32,7 @@ pub type Commit = committed(number: Size) | run_again
 
 pub type Engine {
   _lock: io.Lock,
-  log_path: Path,
+  folder: Path,
   limits: Limits,
   file: DataFile,
   writer: log.Writer,
@@ -49,13 +49,13 @@ pub type Engine {
 pub fn open(folder: Path, limits: Limits = Limits {}) -> Engine {
   lock = store.lock(folder)
   log_path = store.log_path(folder)
-  file = data_file.open(store.data_path(folder))
   contents = log.parse(io.read(log_path))
+  file = data_file.open(store.data_path(folder), contents.head.manifest)
 
   // A killed process may have replaced the log without making its name durable.
   io.sync_parent(log_path)
   writer = log.open(log_path, contents.head.generation)
-  var engine = Engine { _lock: lock, log_path, limits, file, writer }
+  var engine = Engine { _lock: lock, folder, limits, file, writer }
   engine.rebuild(contents, [])
 
   engine
@@ -68,7 +68,10 @@ fn Engine.rebuild(edit self, contents: log.Contents, suspects: [Suspect]) {
   @next_number = contents.head.next_number
   @checkpoint_number = @next_number
   @dropped = Map.of(contents.head.dropped, order => (order.number, order))
-  if not contents.pages.is_empty() { @file.save(contents.head.saved_pages, contents.pages) }
+  if not contents.pages.is_empty() {
+    @file.record(contents.head.saved_pages, contents.pages)
+    @file.save(contents.head.saved_pages, contents.pages)
+  }
 
   var replay = Replay.new()
   contents.each_entry(entry => {
@@ -85,7 +88,7 @@ fn Engine.rebuild(edit self, contents: log.Contents, suspects: [Suspect]) {
   replayed = @next_number - @checkpoint_number - replay.dropped.size
 
   if not @cache.audit().is_empty() { fail AuditFailed {} }
-  if not contents.is_bare { @save() }
+  if not contents.is_bare or contents.head.manifest is none { @save() }
   if not suspects.is_empty() or not replay.dropped.is_empty() {
     @repairs.push(Repair { suspects, replayed, dropped: replay.dropped })
   }
@@ -105,7 +108,7 @@ fn Engine.settle(edit self, number: Size?) {
 
 fn Engine.load(edit self, number: PageNumber) {
   if @cache.pages.has(number) { return }
-  if number >= @file.page_count { fail NoSuchPage { number } }
+  if number >= @file.manifest.page_count { fail NoSuchPage { number } }
   @cache.add(number, @file.read(number))
 }
 
@@ -161,7 +164,7 @@ pub fn Engine.sync(edit self) { @writer.sync() }
 
 // Calls `visit` with each page as the last checkpoint left it, once it has passed an audit.
 pub fn Engine.each_saved_page(self, visit: fn(PageNumber, Page)) {
-  for number in 0..@file.page_count { visit(u32(number), @file.read(u32(number))) }
+  for number in 0..@file.manifest.page_count { visit(u32(number), @file.read(u32(number))) }
 }
 
 // Plays the bug, by changing a page in memory behind the engine's back.
@@ -177,7 +180,11 @@ pub fn Engine.is_checkpoint_due(self) -> Bool {
 // Audits every page in memory, and repairs the store if one fails.
 pub fn Engine.audit(edit self) {
   suspects = @cache.audit()
-  if not suspects.is_empty() { @rebuild(@writer.read_back(), suspects) }
+  if suspects.is_empty() { return }
+
+  contents = @writer.read_back()
+  @file = data_file.open(store.data_path(@folder), contents.head.manifest)
+  @rebuild(contents, suspects)
 }
 
 pub fn Engine.checkpoint(edit self) {
@@ -193,6 +200,7 @@ pub fn Engine.checkpoint(edit self) {
 fn Engine.save(edit self) {
   dirty = @cache.dirty.keys().sorted()
   if not dirty.is_empty() {
+    @file.record(dirty, @cache.pages)
     @replace_log(dirty)
     @file.save(dirty, @cache.pages)
   }
@@ -208,8 +216,9 @@ fn Engine.replace_log(edit self, saved_pages: [PageNumber]) {
     next_number: @next_number,
     saved_pages,
     dropped: @dropped_orders(),
+    manifest: @file.manifest,
   }
 
-  log.replace(@log_path, head, @cache.pages)
-  @writer = log.open(@log_path, head.generation)
+  log.replace(store.log_path(@folder), head, @cache.pages)
+  @writer = log.open(store.log_path(@folder), head.generation)
 }

@@ -7,6 +7,7 @@ import bytes { Bytes }
 import io
 import ./address { Patch, RegionId }
 import ./frames
+import ./manifest { Manifest }
 import ./page { Page, PageNumber }
 
 pub data Head {
@@ -14,6 +15,7 @@ pub data Head {
   next_number: Size = 1,               // the number of the first transaction after the checkpoint
   saved_pages: List<PageNumber> = [],  // the pages whose frames follow
   dropped: List<Dropped> = [],         // the orders that need reentering, oldest first
+  manifest: Manifest? = none,          // the data file, once `saved_pages` have been copied to it
 }
 
 // A transaction that a repair undid. `region` is where it first read a wrong byte, and `after` is

@@ -1,9 +1,10 @@
 // stray: a pager that detects stray writes, and undoes just the orders that they influenced.
 import cli
 import io
-import ./data_file { PageCount }
+import ./data_file
 import ./engine
 import ./log
+import ./manifest { PageCount }
 import ./page
 import ./session
 import ./store

@@ -1,4 +1,5 @@
 // These tests run the real main on a simulated machine.
+import codec
 import sim
 import server/scenarios {
   CommandResult, check_all_or_nothing, check_concurrent, power_loss, read_file_bytes, run_command,
@@ -47,6 +48,55 @@ test "damage to the data file is reported" with scenarios {
     write_file("db/pages.db", contents("db/pages.db")[..5000])
     expect run_command("dump db")
       == failure("the data file is damaged: it isn't a whole number of pages")
+  })
+}
+
+test "a data file that has lost or gained whole pages is reported by every command" with scenarios {
+  with_store(() => {
+    _ = run("order a: 3:0 = 5\n{each("", "crash")}")
+    saved = contents("db/pages.db")
+    found = each(0, 2, 5)
+    write_file("db/pages.db", (saved + saved)[..found * 4096])
+
+    for command in ["dump db", "dropped db", "run db"] {
+      expect run_command(command)
+        == failure("the data file is damaged: its page count is {found}, and should be 4")
+    }
+
+    write_file("db/pages.db", saved)
+    expect run_command("dump db") == printed("3:0 = 5")
+  })
+}
+
+fn mismatch(page: Int) -> CommandResult {
+  failure("the data file doesn't match the log: page {page} isn't as it was last saved")
+}
+
+test "an older copy of either file is reported, and no order builds on it" with scenarios {
+  with_store(() => {
+    _ = run(each("", "order a: 3:0 = 4"))
+    path = each("db/pages.db", "db/pages.log")
+    older = contents(path)
+    _ = run("order b: 3:0 = 5")
+    _ = run("order c: 2:0 = 1\ncheckpoint\norder d: 2:0 = 0")
+    latest = contents(path)
+
+    write_file(path, older)
+    expect run_command("dump db") == mismatch(3)
+    expect run("order e: 3:0 += 1") == mismatch(3)
+
+    write_file(path, latest)
+    expect run_command("dump db") == printed("3:0 = 5")
+  })
+}
+
+test "a page whose write the disk lost is reported" with scenarios {
+  with_store(() => {
+    blank = contents("db/pages.db")
+    _ = run("order a: 0:0 = 1; 1:0 = 2")
+    _ = run("order b: 2:0 = 3")
+    write_file("db/pages.db", concat([blank[..4096], contents("db/pages.db")[4096..]]))
+    expect run_command("dump db") == mismatch(0)
   })
 }
 
@@ -265,5 +315,32 @@ test "a damaged log is reported, and left as it is" with scenarios {
     damaged = contents("db/pages.log")
     expect run("order a: 0:0 = 1") == failure("the log is damaged")
     expect contents("db/pages.log") == damaged
+  })
+}
+
+// A log from before there were manifests. Order 2 was dropped, and 3 is yet to be replayed.
+const first_release_log = """
+  2c000000000000005e5ac29dfc421430843604ca815d885fe90340a104bb63a766766b67fd4c623a20313a30
+  203d20303a30e002822b7ba1a00000034d00000000000000f33511a893a561ed853113d72dbb63766b8cd7a1
+  03f461b5b567fd00480500000000000000822b7ba1a00101e04d633a20313a3634203d20303a3003a103f461
+  b5b567fd00480500000000000000822b7ba1a00000
+  """
+
+test "a store from the first release still opens, and is checked from then on" with scenarios {
+  with_store(() => {
+    _ = run("order a: 0:0 = 5")
+    older = contents("db/pages.db")
+    write_file(
+      "db/pages.log",
+      codec.from_hex(first_release_log.replace("\n", "")) else panic("bad hex"),
+    )
+
+    check_survives_faults("run db")
+    expect run_command("dump db").stdout == "0:0 = 5\n1:64 = 5\n"
+    expect run_command("dropped db")
+      == printed("dropped 2 b: 1:0 = 0:0  # read stray bytes in 0:0-63")
+
+    write_file("db/pages.db", older)
+    expect run("order d: show 1:64") == mismatch(1)
   })
 }

@@ -10,7 +10,7 @@ pub const regions_per_page = 60
 pub const usable_size = regions_per_page * region_size
 pub const image_size = 4096
 
-const checksums_at = usable_size
+pub const checksums_at = usable_size
 pub const trailer_at = checksums_at + 4 * regions_per_page
 const mark = "stray page 1"
 

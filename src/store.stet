@@ -1,8 +1,9 @@
 // The folder that holds a store's files.
 import file_changes
 import io
-import ./data_file { PageCount }
+import ./data_file
 import ./log
+import ./manifest { Manifest, PageCount }
 
 pub type StoreError = missing | exists | in_use
 
@@ -33,7 +34,7 @@ pub fn create(folder: Path, page_count: PageCount) {
   if io.exists(data_path(folder)) { fail StoreError.exists }
 
   // The data file comes last, since the store exists as soon as that does.
-  log.replace(log_path(folder), log.Head {}, Map())
+  log.replace(log_path(folder), log.Head { manifest: Manifest { page_count } }, Map())
   data_file.create(data_path(folder), page_count)
 }
 
