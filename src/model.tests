@@ -1,152 +1,374 @@
-// Checks random histories against the spec's rules, on a plain array of bytes. It sees only what
-// the program prints, and calls none of its code.
+// A plain model of the store, on arrays of bytes, which says what a script has to print and leave
+// behind. It calls none of the program's code, and a repair runs the orders again from their steps.
 import server/scenarios { run_command }
 import ./main
 
+// The model has the first two regions of each of three pages.
+type Memory = [u8; 384]
+
 // Places of 8 bytes that overlap, share a region, or lie across two.
-table Place | page: Int | offset: Int {
-  first     | 0         | 0
-  overlap   | 0         | 4
-  beside    | 0         | 16
-  across    | 0         | 60
-  second    | 0         | 64
-  far       | 1         | 0
+pub table Place | page: Int | offset: Int {
+  first         | 0         | 0
+  overlap       | 0         | 4
+  beside        | 0         | 16
+  across        | 0         | 60
+  second        | 0         | 64
+  far           | 1         | 0
+  farther       | 2         | 0
 }
 
 fn Place.label(self) -> Text { "{@page}:{@offset}" }
 fn Place.at(self) -> Int { @page * 128 + @offset }
-fn Place.regions(self) -> [Int; 2] { [@at() / 64, (@at() + 7) / 64] }
 
-type Small = Int where 0 <= it <= 3
-type Step = put(Place, Small) | carry(from: Place, to: Place)
-data Order { first: Step, second: Step? }
-type Pause = audit | checkpoint | crash | stop
-type Event = order(Order) | scribble(Place) | spread(Place, Order, Order) | pause(Pause)
-type Events = List<Event> where it.size <= 24
+fn region_label(region: Int) -> Text {
+  "{region / 2}:{if region % 2 == 0 { "0-63" } else { "64-127" }}"
+}
+
+pub type Small = Int where 0 <= it <= 3
+
+pub type Step =
+  | put(Place, Small)
+  | carry(from: Place, to: Place)
+  | add(from: Place, to: Place)
+  | subtract(Place, Small)
+  | need(Place, Small)
+
+pub data Order { first: Step, second: Step? = none }
+
+// `reenter` and `dismiss` choose among all the orders that have been dropped, listed or not.
+pub type Line =
+  | order(Order)
+  | scribble(Place)
+  | scribble_checksum(Place)
+  | scribble_trailer(Place)
+  | reenter(Small)
+  | dismiss(Small)
+  | audit
+  | checkpoint
 
 fn Order.steps(self) -> List<Step> {
   if @second is some(step) { [@first, step] } else { [@first] }
 }
 
-fn Order.line(self) -> Text {
+fn Order.text(self) -> Text {
   steps = @steps().map(step => match step {
     :put(place, value) => "{place.label()} = {value}"
     :carry(from, to) => "show {from.label()}; {to.label()} = {from.label()}"
+    :add(from, to) => "{to.label()} += {from.label()}"
+    :subtract(place, value) => "{place.label()} -= {value}"
+    :need(place, least) => "need {place.label()} >= {least}"
   })
 
-  "order o: {steps.join("; ")}\n"
+  "o: {steps.join("; ")}"
 }
 
-// Returns what the order shows.
-fn Order.run(self, edit memory: [u8; 256]) -> Text {
-  var shown = ""
+// One run of an order, on its own copy of the memory.
+data Trial {
+  memory: Memory,
+  // Each byte that it read and hadn't written itself, with its address.
+  seen: List<(Int, u8)> = [],
+  written: Set<Int> = Set(),
+  pages: Set<Int> = Set(),
+  shown: Text = "",
+  refusal: Text? = none,
+}
+
+fn Trial.get(edit self, place: Place) -> Int {
+  @pages.add(place.page)
+  for at in place.at()..place.at() + 8 {
+    if not @written.has(at) { @seen.push((at, @memory[at])) }
+  }
+
+  Int.wrap(@memory.load_le64(place.at()))
+}
+
+fn Trial.set(edit self, place: Place, result: Int?) {
+  value = result else {
+    @refusal = "a result doesn't fit in 64 bits"
+    return
+  }
+
+  @pages.add(place.page)
+  for at in place.at()..place.at() + 8 { @written.add(at) }
+  @memory.store_le64(place.at(), u64.wrap(value))
+}
+
+fn Order.run(self, memory: Memory) -> Trial {
+  var trial = Trial { memory }
   for step in @steps() {
+    if trial.refusal is not none { break }
     match step {
-      :put(place, value) => memory.store_le64(place.at(), u64(value))
+      :put(place, value) => trial.set(place, value)
       :carry(from, to) => {
-        value = memory.load_le64(from.at())
-        shown.add(" {Int.wrap(value)}")
-        memory.store_le64(to.at(), value)
+        value = trial.get(from)
+        trial.shown.add(" {value}")
+        trial.set(to, value)
+      }
+      :add(from, to) => {
+        amount = trial.get(from)
+        total = trial.get(to).checked_add(amount)
+        trial.set(to, total)
+      }
+      :subtract(place, value) => {
+        left = trial.get(place).checked_sub(value)
+        trial.set(place, left)
+      }
+      :need(place, least) => {
+        found = trial.get(place)
+        if found < least { trial.refusal = "{found} is less than {least}" }
       }
     }
   }
 
-  shown
+  trial
 }
 
-// The scripts for a series of runs, and each order with the regions scribbled on before it.
-type History {
-  scripts: List<Text> = [""],
-  orders: List<(Order, Set<Int>)> = [],
+// A dismissal has no order. `suspects` are the regions that had been scribbled on before it.
+data Commit { number: Int, order: Order?, trial: Trial, suspects: Set<Int> }
+data Listed { number: Int, order: Order, line: Text }
+
+pub type Model {
+  cache_limit: Int,
+  // The script of the current run, and what it has to print.
+  pub readonly script: Text = "",
+  pub readonly output: Text = "",
+  pub readonly next_number: Int = 1,
+  memory: Memory = [0; 384],
+  saved: Memory = [0; 384],
+  commits: List<Commit> = [],
+  loaded: Set<Int> = Set(),
   suspects: Set<Int> = Set(),
+  bad_trailers: Set<Int> = Set(),
   scribbles: Int = 0,
+  listed: List<Listed> = [],
+  ever_dropped: List<Int> = [],
 }
 
-fn History.add_line(edit self, line: Str) { @scripts[@scripts.size - 1].add(line) }
+pub fn Model.new(cache_limit: Int) -> Model { Model { cache_limit } }
 
-fn History.add_order(edit self, order: Order) {
-  @add_line(order.line())
-  @orders.push((order, @suspects))
-}
+pub fn Model.command(self) -> Text { "run db --cache {@cache_limit}" }
 
-// Each scribble has bytes of its own. One that exactly undid another would leave no suspect region,
-// which main.tests covers.
-fn History.add_scribble(edit self, place: Place) {
-  @scribbles += 1
-  @add_line("scribble {place.label()} {(64 + @scribbles).hex(2).repeat(8)}\n")
-  @suspects.extend(place.regions())
-}
-
-fn History.add(edit self, event: Event) {
-  match event {
-    :order(order) => @add_order(order)
-    :scribble(place) => @add_scribble(place)
-    :spread(place, one, other) => {
-      @add_scribble(place)
-      @add_order(one)
-      @add_order(other)
+pub fn Model.perform(edit self, line: Line) {
+  match line {
+    :order(order) => {
+      @script.add("order {order.text()}\n")
+      _ = @run_order(order)
     }
-    :pause(pause) => {
-      if pause is not :stop { @add_line("{pause.name}\n") }
-      if pause is :crash | :stop { @scripts.push("") }
-      @suspects.clear()
+    :scribble(place) => {
+      byte = @scribble(place.page, place.offset, 8)
+      for at in place.at()..place.at() + 8 {
+        @memory[at] = byte
+        @suspects.add(at / 64)
+      }
+    }
+    :scribble_checksum(place) => {
+      _ = @scribble(place.page, 3840 + place.offset / 64 * 4, 4)
+      @suspects.add(place.at() / 64)
+    }
+    :scribble_trailer(place) => {
+      _ = @scribble(place.page, 4080 + place.offset / 8, 8)
+      @bad_trailers.add(place.page)
+    }
+    :reenter(choice) => if @choose("reenter", choice) is some(chosen) {
+      if @run_order(chosen.order) { @listed.retain(other => other.number != chosen.number) }
+    }
+    :dismiss(choice) => if @choose("dismiss", choice) is some(chosen) {
+      @commit(none, Trial { memory: @memory })
+      @listed.retain(other => other.number != chosen.number)
+      @output.add("dismissed {chosen.number}\n")
+    }
+    :audit => {
+      @script.add("audit\n")
+      @audit()
+    }
+    :checkpoint => {
+      @script.add("checkpoint\n")
+      @checkpoint()
     }
   }
+
+  if @loaded.size > @cache_limit { @checkpoint() }
 }
 
-fn dump_of(memory: [u8; 256]) -> Text {
-  var dump = ""
-  for at in 0..256 by 8 {
-    value = Int.wrap(memory.load_le64(at))
+// Each scribble has a byte of its own, which this returns. One that exactly undid another would
+// leave no suspect region, which main.tests covers.
+fn Model.scribble(edit self, page: Int, offset: Int, size: Int) -> u8 {
+  @scribbles += 1
+  @script.add("scribble {page}:{offset} {(64 + @scribbles).hex(2).repeat(size)}\n")
+  @loaded.add(page)
+  u8(64 + @scribbles)
+}
+
+fn Model.choose(edit self, verb: Str, choice: Small) -> Listed? {
+  number = @ever_dropped.reversed().get(choice) else @ever_dropped.first() else 1
+  @script.add("{verb} {number}\n")
+  for entry in @listed {
+    if entry.number == number { return entry }
+  }
+
+  @output.add("skipped {number}: it isn't on the list of dropped orders\n")
+  none
+}
+
+// Returns whether it was committed.
+fn Model.run_order(edit self, order: Order) -> Bool {
+  trial = order.run(@memory)
+  @loaded.add_all(trial.pages)
+  if trial.refusal is some(reason) {
+    @output.add("refused o: {reason}\n")
+    return false
+  }
+
+  if trial.written.any(at => @suspects.has(at / 64)) {
+    @audit()
+    return @run_order(order)
+  }
+
+  @output.add("committed {@next_number} o{if trial.shown == "" { "" } else { ":" }}{trial.shown}\n")
+  @commit(order, trial)
+  true
+}
+
+fn Model.commit(edit self, order: Order?, trial: Trial) {
+  @commits.push(Commit { number: @next_number, order, trial, suspects: @suspects })
+  @memory = trial.memory
+  @next_number += 1
+}
+
+fn Model.audit(edit self) {
+  if @suspects.is_empty() and @bad_trailers.is_empty() { return }
+  for page in 0..3 {
+    for region in [2 * page, 2 * page + 1] {
+      if @suspects.has(region) { @output.add("suspect {region_label(region)}\n") }
+    }
+
+    if @bad_trailers.has(page) { @output.add("suspect {page}:4080-4095\n") }
+  }
+
+  @repair(is_after_crash: false)
+}
+
+fn Model.repair(edit self, is_after_crash: Bool) {
+  var dropped_writers = Map<Int, Int>(), drop_count = 0
+  @loaded.clear()
+  for commit in copy @commits {
+    @loaded.add_all(commit.trial.pages)
+    order = commit.order else continue
+    again = order.run(@saved)
+    (at, _) = commit.trial.seen.first_where(((at, byte)) => @saved[at] != byte) else {
+      // A survivor does just what it was reported to do.
+      expect again.refusal is none and again.shown == commit.trial.shown
+      @saved = again.memory
+      continue
+    }
+
+    // The spec allows a drop for only these two causes.
+    region = at / 64
+    cause = if dropped_writers.get(region) is some(writer) {
+      "read {region_label(region)} after {writer} wrote there"
+    } else {
+      expect commit.suspects.has(region)
+      "read stray bytes in {region_label(region)}"
+    }
+
+    line = "dropped {commit.number} {order.text()}  # {cause}\n"
+    @output.add(line)
+    @listed.push(Listed { number: commit.number, order, line })
+    @ever_dropped.push(commit.number)
+    drop_count += 1
+    for written in commit.trial.written { dropped_writers[written / 64] = commit.number }
+  }
+
+  if drop_count > 0 or not is_after_crash {
+    @output.add("repaired: {@commits.size - drop_count} replayed, {drop_count} dropped\n")
+  }
+
+  @memory = @saved
+  @commits.clear()
+  @suspects.clear()
+  @bad_trailers.clear()
+}
+
+pub fn Model.checkpoint(edit self) {
+  @audit()
+  @saved = @memory
+  @commits.clear()
+  if @loaded.size > @cache_limit { @loaded.clear() }
+}
+
+// Begins a new run, which recovers whatever the last one hadn't saved.
+pub fn Model.restart(edit self) {
+  @script = ""
+  @output = ""
+  @repair(is_after_crash: true)
+}
+
+// What `dump` and `dropped` have to print, if the process died now.
+pub fn Model.state(self) -> (Text, Text) {
+  var recovered = copy self, dump = ""
+  recovered.restart()
+  for at in 0..384 by 8 {
+    value = Int.wrap(recovered.saved.load_le64(at))
     if value != 0 { dump.add("{at / 128}:{at % 128} = {value}\n") }
   }
 
-  dump
+  (dump, recovered.listed.map(entry => copy entry.line).join(""))
 }
 
-test "just the influenced orders are dropped" (events: Events, has_small_cache: Bool)
-    with scenarios {
-  var history = History {}
-  for event in events { history.add(event) }
+pub fn store_state() -> (Text, Text) {
+  (dump, dropped) = (run_command("dump db"), run_command("dropped db"))
+  expect dump.exit_code == 0 and dropped.exit_code == 0
+  (dump.stdout, dropped.stdout)
+}
 
+// Runs the model's script on the real store, to a crash or to its end.
+pub fn check_run(edit model: Model, crashes: Bool) {
+  if not crashes { model.checkpoint() }
+  result = run_command(model.command(), input: "{model.script}{if crashes { "crash" } else { "" }}")
+  expect result.exit_code == 0
+  expect result.stdout == model.output
+  model.restart()
+}
+
+// `misread` and `settle` make drops and reentries common, which single lines seldom would.
+pub type Event =
+  | line(Line)
+  | order(Order)
+  | spread(Place, Order, Order)
+  | misread(Place, to: Place, next: Order)
+  | settle(reentered: Small, dismissed: Small)
+  | restart(crashes: Bool)
+
+pub fn Event.lines(self) -> List<Line> {
+  match self {
+    :line(line) => [line]
+    :order(order) => [:order(order)]
+    :spread(place, one, other) => [:scribble(place), :order(one), :order(other)]
+    :misread(place, to, next) => [
+      :scribble(place),
+      :order(Order { first: :add(place, to) }),
+      :order(next),
+    ]
+    :settle(reentered, dismissed) => [:reenter(reentered), :audit, :dismiss(dismissed)]
+    :restart(_) => []
+  }
+}
+
+type Events = List<Event> where it.size <= 24
+
+test "just the influenced orders are dropped, and each line prints what the model does" (
+  events: Events,
+  cache_limit: Small,
+) with scenarios {
   scenarios.run(main.main, autostart: false, () => {
-    expect run_command("create db --pages 2").exit_code == 0
-    var commits = List<Text>()
-    for script in history.scripts {
-      result =
-        run_command(if has_small_cache { "run db --cache 1" } else { "run db" }, input: script)
-      expect result.exit_code == 0
-      for line in result.stdout.lines() {
-        if line.starts_with("committed") { commits.push(line) }
-      }
+    expect run_command("create db --pages 3").exit_code == 0
+    var model = Model.new(cache_limit)
+    for event in events {
+      for line in event.lines() { model.perform(line) }
+      if event is :restart(crashes) { check_run(edit model, crashes) }
     }
 
-    expect commits.size == history.orders.size
-    listed = run_command("dropped db").stdout
-    var clean = [u8(0); 256], written_by_dropped = Set<Int>(), drop_count = 0
-    for i, (order, suspects) in history.orders {
-      var after = clean
-      shown = order.run(edit after)
-      was_influenced = commits[i].cut(':').1 != if shown == "" { none } else { some(shown[..]) }
-      expect listed.contains("dropped {i + 1} o:") == was_influenced
-      if not was_influenced {
-        clean = after
-        continue
-      }
-
-      expect order.steps().any(
-        step => step is :carry(from, _)
-          and from.regions().any(region => suspects.has(region) or written_by_dropped.has(region))
-      )
-      drop_count += 1
-      for step in order.steps() {
-        match step {
-          :put(place, _) | :carry(_, place) => written_by_dropped.extend(place.regions())
-        }
-      }
-    }
-
-    expect listed.lines().size == drop_count
-    expect run_command("dump db").stdout == dump_of(clean)
+    check_run(edit model, crashes: false)
+    expect store_state() == model.state()
   })
 }
