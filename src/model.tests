@@ -128,7 +128,7 @@ data Commit { number: Int, order: Order?, trial: Trial, suspects: Set<Int> }
 data Listed { number: Int, order: Order, line: Text }
 
 pub type Model {
-  cache_limit: Int,
+  pub cache_limit: Int,
   // The script of the current run, and what it has to print.
   pub readonly script: Text = "",
   pub readonly output: Text = "",
