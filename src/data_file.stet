@@ -1,4 +1,5 @@
 // The data file, which is the pages' images one after another. Its size is fixed when it's made.
+import file_changes
 import io
 import ./manifest { Manifest, PageCount, fingerprint }
 import ./page { Page, PageNumber, image_size, passes_audit }
@@ -24,23 +25,31 @@ pub DataFileError is Shown {
 
 pub type DataFile { file: io.File, pub readonly manifest: Manifest }
 
+pub fn path_in(folder: Path) -> Path { "{folder}/pages.db" }
+
 // Every block is written here, so a later checkpoint only overwrites blocks that the disk has.
-pub fn create(path: Path, page_count: PageCount) {
-  io.save_with(
-    path,
-    add => for number in 0..page_count { add(Page.blank(u32(number)).audited_image(u32(number))) },
-  )
+pub fn create(folder: Path, page_count: PageCount) {
+  claim before file_changes.Writer.add(writer, image) {
+    u32.of(writer.position() / image_size) is some(number) and passes_audit(image, number)
+  }
+
+  file_changes.save_by_writer(path_in(folder), (edit writer) => {
+    for _ in 0..page_count {
+      number = u32(writer.position() / image_size)
+      writer.add(Page.blank(number).audited_image(number))
+    }
+  })
 }
 
 // The log of an older release has no manifest, so then the file is taken as it's found.
-pub fn open(path: Path, expected: Manifest?) -> DataFile {
+pub fn open(folder: Path, expected: Manifest?) -> DataFile {
   claim if succeeds and expected is some(manifest) {
     result.manifest == manifest
       and last io.File.size returned size
       and size == manifest.page_count * image_size
   }
 
-  file = io.open_to_write(path, create: false)
+  file = io.open_to_write(path_in(folder), create: false)
   size = file.size()
   if size % image_size != 0 { fail DataFileError.wrong_size }
   found = size / image_size

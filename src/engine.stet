@@ -48,13 +48,13 @@ pub type Engine {
 // Opens a store, and recovers it if its last process didn't stop cleanly.
 pub fn open(folder: Path, limits: Limits = Limits {}) -> Engine {
   lock = store.lock(folder)
-  log_path = store.log_path(folder)
+  log_path = log.path_in(folder)
   contents = log.parse(io.read(log_path))
-  file = data_file.open(store.data_path(folder), contents.head.manifest)
+  file = data_file.open(folder, contents.head.manifest)
 
   // A killed process may have replaced the log without making its name durable.
   io.sync_parent(log_path)
-  writer = log.open(log_path, contents.head.generation)
+  writer = log.open(folder, contents.head.generation)
   var engine = Engine { _lock: lock, folder, limits, file, writer }
   engine.rebuild(contents, [])
 
@@ -183,7 +183,7 @@ pub fn Engine.audit(edit self) {
   if suspects.is_empty() { return }
 
   contents = @writer.read_back()
-  @file = data_file.open(store.data_path(@folder), contents.head.manifest)
+  @file = data_file.open(@folder, contents.head.manifest)
   @rebuild(contents, suspects)
 }
 
@@ -219,6 +219,6 @@ fn Engine.replace_log(edit self, saved_pages: [PageNumber]) {
     manifest: @file.manifest,
   }
 
-  log.replace(store.log_path(@folder), head, @cache.pages)
-  @writer = log.open(store.log_path(@folder), head.generation)
+  log.replace(@folder, head, @cache.pages)
+  @writer = log.open(@folder, head.generation)
 }

@@ -34,6 +34,8 @@ pub data Entry {
 pub Head is Bytes { is_saved = true }
 pub Entry is Bytes { is_saved = true }
 
+pub fn path_in(folder: Path) -> Path { "{folder}/pages.log" }
+
 // The head has the generation, so its own frame can't depend on it.
 const head_generation: u64 = 0
 
@@ -90,8 +92,10 @@ pub fn Contents.each_entry<E>(self, visit: fn(Entry) fails E) {
 }
 
 // Replaces the log with a checkpoint, all or nothing. `pages` has those that the head names.
-pub fn replace(path: Path, head: Head, pages: Map<PageNumber, Page>) {
-  io.save_with(path, add => {
+pub fn replace(folder: Path, head: Head, pages: Map<PageNumber, Page>) {
+  claim before io.save_with(path, _, _) { path == path_in(folder) }
+
+  io.save_with(path_in(folder), add => {
     first = frames.wrap(bytes.encode(head), head_generation, 0)
     add(first)
 
@@ -107,17 +111,19 @@ pub fn replace(path: Path, head: Head, pages: Map<PageNumber, Page>) {
 // Adds entries to a log that's bare. One with anything else in it has to be replaced first, since
 // an earlier process may have left bytes there that read back but never reached the disk.
 pub type Writer {
+  folder: Path,
   file: io.File,
   pub readonly generation: u64,
   bare_size: Size,
   synced_size: Size,
   batch: List<u8> = [],
 }
+  claim @file.name == path_in(@folder).display()
 
-pub fn open(path: Path, generation: u64) -> Writer {
-  file = io.open_to_write(path, create: false)
+pub fn open(folder: Path, generation: u64) -> Writer {
+  file = io.open_to_write(path_in(folder), create: false)
   size = file.size()
-  Writer { file, generation, bare_size: size, synced_size: size }
+  Writer { folder, file, generation, bare_size: size, synced_size: size }
 }
 
 // Leaves out the head, which a checkpoint wouldn't shrink.
@@ -127,6 +133,8 @@ pub fn Writer.added_size(self) -> Size { @synced_size - @bare_size + @batch.size
 pub fn Writer.add(edit self, entry: Entry) { bytes.encode_to(entry, edit @batch) }
 
 pub fn Writer.sync(edit self) {
+  claim before io.File.write_at(file, _, _) { file.name == path_in(old @folder).display() }
+
   if @batch.is_empty() { return }
 
   frame = frames.wrap(@batch, @generation, @synced_size)

@@ -16,8 +16,8 @@ fn entries_in(log: [u8]) -> List<Entry> {
 
 // Writes entries 1 and 2 in one batch and 3 in another, and returns where each batch begins.
 fn write_two_batches() -> (Size, Size) {
-  replace("log", Head {}, Map())
-  var writer = open("log", 1)
+  replace(".", Head {}, Map())
+  var writer = open(".", 1)
   first = writer.synced_size
   writer.add(entry(1))
   writer.add(entry(2))
@@ -31,7 +31,7 @@ fn write_two_batches() -> (Size, Size) {
 
 test "a log that's cut short keeps its whole batches" {
   (first, second) = write_two_batches()
-  log = io.read("log")
+  log = io.read("./pages.log")
   expect entries_in(log) == [entry(1), entry(2), entry(3)]
   for size in first..log.size {
     expect entries_in(log[..size]).size == if size < second { 0 } else { 2 }
@@ -41,7 +41,7 @@ test "a log that's cut short keeps its whole batches" {
 
 test "damage is refused, unless it could be a torn last batch" {
   (_, second) = write_two_batches()
-  log = io.read("log")
+  log = io.read("./pages.log")
   for at in 0..log.size {
     var damaged = copy log
     damaged[at] ^= 0x10
@@ -56,12 +56,12 @@ test "damage is refused, unless it could be a torn last batch" {
 test "a checkpoint's pages read back, and a damaged page leaves the old log in place" {
   head = Head { generation: 9, saved_pages: [5] }
   var pages = Map.of_pairs([(u32(5), Page.blank(5))])
-  replace("log", head, pages)
-  saved = io.read("log")
+  replace(".", head, pages)
+  saved = io.read("./pages.log")
   expect parse(saved).head == head and parse(saved).pages == pages
   expect parse(saved[..saved.size - 1]) fails LogDamaged {}
 
   pages[5].scribble(0, "x")
-  expect replace("log", head, pages) fails AuditFailed {}
-  expect io.read("log") == saved
+  expect replace(".", head, pages) fails AuditFailed {}
+  expect io.read("./pages.log") == saved
 }

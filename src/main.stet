@@ -1,5 +1,6 @@
 // stray: a pager that detects stray writes, and undoes just the orders that they influenced.
 import cli
+import file_changes
 import io
 import ./data_file
 import ./engine
@@ -9,8 +10,28 @@ import ./page
 import ./session
 import ./store
 
-// Only these write to a file in place, so DataFile.save's claim covers every update of a page.
+// A page that fails its audit never reaches the data file. The program has no other way to change a
+// file than those listed here, so it can't resize one, add to one, or rename or copy one over it.
+claim never uses files except [
+  files.read,
+  io.File.write_at,
+  file_changes.save_by_writer,
+  file_changes.Writer.add,
+  io.save_with,
+  io.open_to_write,
+  io.File.sync,
+  io.sync_parent,
+  io.make_folders,
+  io.lock,
+  file_changes.remove_temps,
+]
+
+// Only these functions put bytes in a file. Each claims that those are an audited page in its own
+// place, or that the file is the log.
 claim never uses io.File.write_at except [data_file.DataFile.save, log.Writer.sync]
+claim never uses file_changes.save_by_writer except [data_file.create]
+claim never uses file_changes.Writer.add except [data_file.create]
+claim never uses io.save_with except [log.replace]
 
 // A storage engine that detects stray writes to its pages, and undoes what they influenced.
 type Command =

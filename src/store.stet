@@ -17,10 +17,6 @@ pub StoreError is Shown {
   }
 }
 
-pub fn data_path(folder: Path) -> Path { "{folder}/pages.db" }
-
-pub fn log_path(folder: Path) -> Path { "{folder}/pages.log" }
-
 fn lock_folder(folder: Path) -> io.Lock {
   io.lock("{folder}/", 0s) catch e {
     if e.reason is :busy { fail StoreError.in_use }
@@ -31,16 +27,16 @@ fn lock_folder(folder: Path) -> io.Lock {
 pub fn create(folder: Path, page_count: PageCount) {
   io.make_folders(folder)
   _lock = lock_folder(folder)
-  if io.exists(data_path(folder)) { fail StoreError.exists }
+  if io.exists(data_file.path_in(folder)) { fail StoreError.exists }
 
   // The data file comes last, since the store exists as soon as that does.
-  log.replace(log_path(folder), log.Head { manifest: Manifest { page_count } }, Map())
-  data_file.create(data_path(folder), page_count)
+  log.replace(folder, log.Head { manifest: Manifest { page_count } }, Map())
+  data_file.create(folder, page_count)
 }
 
 // Keeps other processes out until the result is dropped, and clears away what a killed one left.
 pub fn lock(folder: Path) -> io.Lock {
-  if not io.exists(data_path(folder)) { fail StoreError.missing }
+  if not io.exists(data_file.path_in(folder)) { fail StoreError.missing }
   held = lock_folder(folder)
   _ = file_changes.remove_temps(folder)
 
