@@ -40,21 +40,33 @@ pub fn Suspect.page(self) -> PageNumber {
 pub data Patch { region: RegionId, start: Size, bytes: List<u8> }
   where start + bytes.size <= region_size
 
-// Calls `visit` with each region that the span touches, and the range that it covers there.
-pub fn Span.each_region(self, visit: fn(RegionId, Size, Size)) {
-  end = @offset + @size
-  for index in @offset / region_size..end.ceil_div(region_size) {
-    base = index * region_size
-    visit(RegionId { page: @page, index }, max(@offset - base, 0), min(end - base, region_size))
-  }
+pub spec fn Patch.covers(self, id: RegionId, at: Int) -> Bool {
+  @region == id and @start <= at < @start + @bytes.size
+}
+
+// Where a region's byte comes in the span, if it's one of the span's.
+pub spec fn Span.position_of(self, id: RegionId, at: Int) -> Int? {
+  position = id.index * region_size + at - @offset
+  if id.page == @page and 0 <= at < region_size and 0 <= position < @size { position } else { none }
+}
+
+// Returns the region that has the span's byte at `position`, and the range that's left of it there.
+pub fn Span.piece_at(self, position: Size) -> (RegionId, Size, Size) {
+  require position < @size
+
+  index = (@offset + position) / region_size
+  base = index * region_size
+  (
+    RegionId { page: @page, index },
+    @offset + position - base,
+    min(@offset + @size - base, region_size),
+  )
 }
 
 // The value of a region's byte once these writes are made, if it was `before`.
 pub spec fn byte_after(writes: [Patch], id: RegionId, at: Int, before: u8) -> u8 {
   last = writes.last() else return before
-  if last.region == id and last.start <= at < last.start + last.bytes.size {
-    return last.bytes[at - last.start]
-  }
+  if last.covers(id, at) { return last.bytes[at - last.start] }
 
   byte_after(writes[..writes.size - 1], id, at, before)
 }

@@ -45,6 +45,10 @@ pub spec fn Cache.byte(self, id: RegionId, at: Int) -> u8 {
   }
 }
 
+pub spec fn Cache.has_bytes(self, seen: Patch) -> Bool {
+  every i in 0..seen.bytes.size { @byte(seen.region, seen.start + i) == seen.bytes[i] }
+}
+
 // Makes all of the writes, or makes none and returns false if one is to a damaged region.
 pub fn Cache.apply(edit self, writes: [Patch]) -> Bool {
   claim result == every write in writes { (old self).is_sound_at(write.region) }

@@ -23,15 +23,11 @@ pub fn Replay.new() -> Replay { Replay {} }
 
 // Whether the entry read a byte that the clean pages don't have there.
 spec fn read_wrong_byte(clean: Cache, entry: Entry) -> Bool {
-  any seen in entry.reads { not has_bytes(clean, seen) }
-}
-
-spec fn has_bytes(clean: Cache, seen: Patch) -> Bool {
-  every i in 0..seen.bytes.size { clean.byte(seen.region, seen.start + i) == seen.bytes[i] }
+  any seen in entry.reads { not clean.has_bytes(seen) }
 }
 
 fn still_holds(clean: Cache, seen: Patch) -> Bool {
-  claim result == has_bytes(clean, seen)
+  claim result == clean.has_bytes(seen)
 
   clean.region(seen.region)[seen.start..seen.start + seen.bytes.size] == seen.bytes
 }

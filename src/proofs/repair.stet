@@ -50,9 +50,7 @@ pub proof fn only_the_tainted_are_dropped(
     any seen in entry.reads { is_tainted(history, seen.region) }
   }
 
-  prove every seen in entry.reads {
-    is_tainted(history, seen.region) or has_bytes(clean, seen)
-  } by {
+  prove every seen in entry.reads { is_tainted(history, seen.region) or clean.has_bytes(seen) } by {
     prove every i in 0..seen.bytes.size {
       is_tainted(history, seen.region) or clean.byte(seen.region, seen.start + i) == seen.bytes[i]
     } by {
