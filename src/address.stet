@@ -65,8 +65,20 @@ pub fn Span.piece_at(self, position: Size) -> (RegionId, Size, Size) {
 
 // The value of a region's byte once these writes are made, if it was `before`.
 pub spec fn byte_after(writes: [Patch], id: RegionId, at: Int, before: u8) -> u8 {
+  claim result == before or any write in writes { write.region == id }
+
   last = writes.last() else return before
   if last.covers(id, at) { return last.bytes[at - last.start] }
 
   byte_after(writes[..writes.size - 1], id, at, before)
+}
+
+pub proof fn writes_follow_on(first: [Patch], second: [Patch], id: RegionId, at: Int, before: u8) {
+  about byte_after(first + second, id, at, before)
+  claim byte_after(first + second, id, at, before)
+    == byte_after(second, id, at, byte_after(first, id, at, before))
+
+  if second.size > 0 {
+    writes_follow_on(first, second[..second.size - 1], id, at, before)
+  }
 }

@@ -1,11 +1,39 @@
 // The pages that are in memory, where a stray write can reach them.
 import ./address { Patch, RegionId, Suspect, byte_after }
+import ./history { Checkpoint, Scribble, is_scribbled }
 import ./page { Page, PageNumber, region_size, regions_per_page }
 
 pub type Cache {
   pub readonly pages: Map<PageNumber, Page> = Map(),
   // The pages that have had a proper write since the last checkpoint.
   pub readonly dirty: Set<PageNumber> = Set(),
+  // Only proofs have these: the pages as they were then, and all that has been done to them since.
+  pub readonly saved: ProofOnly<Checkpoint> = proof_only(Checkpoint { pages: SpecMap() }),
+  pub readonly writes: ProofOnly<List<Patch>> = proof_only([]),
+  pub readonly scribbles: ProofOnly<List<Scribble>> = proof_only([]),
+}
+  claim every number: PageNumber { @saved.pages.has(number) == @pages.has(number) }
+
+  // No page that a checkpoint has to save is overlooked.
+  claim every write in @writes {
+    @dirty.has(write.region.page) and @pages.has(write.region.page)
+  }
+
+  // A region that wasn't scribbled on is just what the proper writes made it.
+  claim every id: RegionId {
+    every at in 0..region_size {
+      if @pages.has(id.page) and not is_scribbled(@scribbles, id) {
+        byte_in(@pages, id, at) == @saved.byte(@writes, id, at)
+      }
+    }
+  }
+
+spec fn byte_in(pages: Map<PageNumber, Page>, id: RegionId, at: Int) -> u8 {
+  if pages.get(id.page) is some(held) and 0 <= at < region_size {
+    held.region(id.index)[at]
+  } else {
+    0
+  }
 }
 
 pub fn Cache.new() -> Cache { Cache {} }
@@ -13,6 +41,7 @@ pub fn Cache.new() -> Cache { Cache {} }
 pub fn Cache.add(edit self, number: PageNumber, take loaded: Page) {
   require not @pages.has(number)
 
+  @saved = proof_only(Checkpoint { pages: @saved.pages.with_entry(number, loaded) })
   @pages[number] = loaded
 }
 
@@ -20,8 +49,8 @@ pub fn Cache.page(self, number: PageNumber) -> read Page {
   @pages.get(number) else panic("a page is loaded before it's used")
 }
 
-fn Cache.page_to_edit(edit self, number: PageNumber) -> edit Page {
-  @pages.get(number) else panic("a page is loaded before it's used")
+fn page_to_edit(edit pages: Map<PageNumber, Page>, number: PageNumber) -> edit Page {
+  pages.get(number) else panic("a page is loaded before it's used")
 }
 
 pub fn Cache.region(self, id: RegionId) -> [u8] { @page(id.page).region(id.index) }
@@ -37,13 +66,7 @@ pub spec fn Cache.is_damaged_at(self, part: Suspect) -> Bool {
   }
 }
 
-pub spec fn Cache.byte(self, id: RegionId, at: Int) -> u8 {
-  if @pages.get(id.page) is some(held) and 0 <= at < region_size {
-    held.region(id.index)[at]
-  } else {
-    0
-  }
-}
+pub spec fn Cache.byte(self, id: RegionId, at: Int) -> u8 { byte_in(@pages, id, at) }
 
 pub spec fn Cache.has_bytes(self, seen: Patch) -> Bool {
   every i in 0..seen.bytes.size { @byte(seen.region, seen.start + i) == seen.bytes[i] }
@@ -53,6 +76,8 @@ pub spec fn Cache.has_bytes(self, seen: Patch) -> Bool {
 pub fn Cache.apply(edit self, writes: [Patch]) -> Bool {
   claim result == every write in writes { (old self).is_sound_at(write.region) }
   claim result or identical(self, old self)
+  claim if result { @writes == old @writes + writes }
+  claim identical(@saved, old @saved) and @scribbles == old @scribbles
 
   claim if result {
     every id: RegionId {
@@ -73,21 +98,24 @@ pub fn Cache.apply(edit self, writes: [Patch]) -> Bool {
   }
 
   for done, write in writes {
+    invariant every made in @writes + writes[..done] { @dirty.has(made.region.page) }
     invariant every id: RegionId {
       every at in 0..region_size {
         @byte(id, at) == byte_after(writes[..done], id, at, (old self).byte(id, at))
       }
     }
 
-    @page_to_edit(write.region.page).write(write.region.index, write.start, write.bytes)
+    page_to_edit(edit @pages, write.region.page).write(write.region.index, write.start, write.bytes)
     @dirty.add(write.region.page)
   }
 
+  @writes = proof_only(@writes + writes)
   true
 }
 
 pub fn Cache.scribble(edit self, number: PageNumber, offset: Size, bytes: [u8]) {
-  @page_to_edit(number).scribble(offset, bytes)
+  page_to_edit(edit @pages, number).scribble(offset, bytes)
+  @scribbles = proof_only(@scribbles + [Scribble { page: number, offset, size: bytes.size }])
 }
 
 // Returns the parts of pages that are damaged. It covers clean pages too, since an order may have
@@ -122,4 +150,9 @@ pub fn Cache.audit(self) -> List<Suspect> {
   suspects
 }
 
-pub fn Cache.mark_saved(edit self) { @dirty.clear() }
+pub fn Cache.mark_saved(edit self) {
+  @dirty.clear()
+  @saved = proof_only(Checkpoint { pages: SpecMap.of(@pages) })
+  @writes = proof_only([])
+  @scribbles = proof_only([])
+}

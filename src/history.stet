@@ -1,0 +1,38 @@
+// Terms for claims about what has happened since the last checkpoint. None of this is built.
+import ./address { Patch, RegionId, byte_after }
+import ./page { Page, PageNumber, region_size }
+
+// Some or all of the pages, as a checkpoint left them.
+pub spec data Checkpoint { pages: SpecMap<PageNumber, Page> }
+
+pub spec fn Checkpoint.includes(self, part: Checkpoint) -> Bool {
+  every number: PageNumber {
+    if part.pages.has(number) { @pages.get(number) == part.pages.get(number) }
+  }
+}
+
+// The byte that the checkpoint and these writes alone would leave in a place.
+pub spec fn Checkpoint.byte(self, writes: [Patch], id: RegionId, at: Int) -> u8 {
+  saved = if @pages.get(id.page) is some(held) and 0 <= at < region_size {
+    held.region(id.index)[at]
+  } else {
+    0
+  }
+
+  byte_after(writes, id, at, saved)
+}
+
+pub spec fn Checkpoint.has_bytes(self, writes: [Patch], seen: Patch) -> Bool {
+  every i in 0..seen.bytes.size { @byte(writes, seen.region, seen.start + i) == seen.bytes[i] }
+}
+
+pub spec data Scribble { page: PageNumber, offset: Int, size: Int }
+
+pub spec fn is_scribbled(scribbles: [Scribble], id: RegionId) -> Bool {
+  start = id.index * region_size
+  any stray in scribbles {
+    stray.page == id.page
+      and stray.offset < start + region_size
+      and start < stray.offset + stray.size
+  }
+}
