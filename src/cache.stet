@@ -156,3 +156,21 @@ pub fn Cache.mark_saved(edit self) {
   @writes = proof_only([])
   @scribbles = proof_only([])
 }
+
+// A loaded region that wasn't scribbled on reads the same as in any checkpoint that it came from.
+pub proof fn holds_in_any_checkpoint(cache: Cache, checkpoint: Checkpoint, seen: Patch) {
+  claim if checkpoint.includes(cache.saved)
+      and cache.pages.has(seen.region.page)
+      and not is_scribbled(cache.scribbles, seen.region) {
+    cache.has_bytes(seen) == checkpoint.has_bytes(cache.writes, seen)
+  }
+
+  if checkpoint.includes(cache.saved)
+      and cache.pages.has(seen.region.page)
+      and not is_scribbled(cache.scribbles, seen.region) {
+    prove every i in 0..seen.bytes.size {
+      cache.byte(seen.region, seen.start + i)
+        == checkpoint.byte(cache.writes, seen.region, seen.start + i)
+    }
+  }
+}

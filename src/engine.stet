@@ -64,7 +64,6 @@ pub fn open(folder: Path, limits: Limits = Limits {}) -> Engine {
 // Goes back to the log's checkpoint, replays the entries that no bad byte influenced, and saves the
 // result as a new checkpoint. Until that's saved the log is as it was, so this can be begun again.
 fn Engine.rebuild(edit self, contents: log.Contents, suspects: [Suspect]) {
-  @cache = Cache.new()
   @next_number = contents.head.next_number
   @checkpoint_number = @next_number
   @dropped = Map.of(contents.head.dropped, order => (order.number, order))
@@ -73,25 +72,32 @@ fn Engine.rebuild(edit self, contents: log.Contents, suspects: [Suspect]) {
     @file.save(contents.head.saved_pages, contents.pages)
   }
 
-  var replay = Replay.new()
+  @cache = Cache.new()
+  var replay = Replay.new(@next_number)
   contents.each_entry(entry => {
-    for seen in entry.reads { @load(seen.region.page) }
-    for write in entry.writes { @load(write.region.page) }
-    replay.step(edit @cache, entry)
+    for seen in entry.reads { load_clean(edit replay, @file, seen.region.page) }
+    for write in entry.writes { load_clean(edit replay, @file, write.region.page) }
+    replay.step(entry)
 
     // If a reentered order is dropped again, it's listed under its new number alone.
     @settle(entry.settles)
-    @next_number = entry.number + 1
   })
 
-  for order in replay.dropped { @dropped[order.number] = order }
-  replayed = @next_number - @checkpoint_number - replay.dropped.size
+  @next_number = replay.next_number
+  dropped = copy replay.dropped
+  @cache = replay.into_cache()
+  for order in dropped { @dropped[order.number] = order }
+  replayed = @next_number - @checkpoint_number - dropped.size
 
   if not @cache.audit().is_empty() { fail AuditFailed {} }
   if not contents.is_bare or contents.head.manifest is none { @save() }
-  if not suspects.is_empty() or not replay.dropped.is_empty() {
-    @repairs.push(Repair { suspects, replayed, dropped: replay.dropped })
+  if not suspects.is_empty() or not dropped.is_empty() {
+    @repairs.push(Repair { suspects, replayed, dropped })
   }
+}
+
+fn load_clean(edit replay: Replay, file: DataFile, number: PageNumber) {
+  if not replay.clean.pages.has(number) { replay.load(number, file.read(number)) }
 }
 
 // Returns the repairs that have been made since it was last called. They're already durable.

@@ -181,3 +181,15 @@ test "a repair doesn't take damage to the log's last batch for a torn write" {
 
   expect engine.audit() fails log.LogDamaged {}
 }
+
+test "a log that skips or repeats a transaction is refused, and nothing is saved" {
+  var engine = new_store()
+  _ = engine.put([0], 7)
+  engine.writer.add(Entry { number: each(1, 3), order: "", reads: [], writes: [] })
+  engine.sync()
+  _ = take engine
+  before = (io.read("db/pages.log"), io.read("db/pages.db"))
+
+  expect open("db") fails log.LogDamaged {}
+  expect (io.read("db/pages.log"), io.read("db/pages.db")) == before
+}

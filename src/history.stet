@@ -1,5 +1,6 @@
 // Terms for claims about what has happened since the last checkpoint. None of this is built.
 import ./address { Patch, RegionId, byte_after }
+import ./log { Entry }
 import ./page { Page, PageNumber, region_size }
 
 // Some or all of the pages, as a checkpoint left them.
@@ -34,5 +35,24 @@ pub spec fn is_scribbled(scribbles: [Scribble], id: RegionId) -> Bool {
     stray.page == id.page
       and stray.offset < start + region_size
       and start < stray.offset + stray.size
+  }
+}
+
+pub spec fn writes_of(entries: [Entry]) -> [Patch] {
+  last = entries.last() else return []
+  writes_of(entries[..entries.size - 1]) + last.writes
+}
+
+// The transactions that a repair keeps and those that it drops, each in order.
+pub spec data Verdict { kept: List<Entry>, dropped: List<Entry> }
+
+// A transaction is kept if it read just what it would have, had only the kept ones run before it.
+pub spec fn verdict(checkpoint: Checkpoint, entries: [Entry]) -> Verdict {
+  last = entries.last() else return Verdict { kept: [], dropped: [] }
+  before = verdict(checkpoint, entries[..entries.size - 1])
+  if every seen in last.reads { checkpoint.has_bytes(writes_of(before.kept), seen) } {
+    Verdict { ..before, kept: before.kept + [last] }
+  } else {
+    Verdict { ..before, dropped: before.dropped + [last] }
   }
 }

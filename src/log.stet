@@ -39,7 +39,7 @@ pub fn path_in(folder: Path) -> Path { "{folder}/pages.log" }
 // The head has the generation, so its own frame can't depend on it.
 const head_generation: u64 = 0
 
-pub type LogDamaged {}
+pub data LogDamaged {}
 
 pub LogDamaged is Shown {
   fn text(self) -> LogLine { "the log is damaged" }

@@ -8,18 +8,50 @@
 // begun again, or if the process died before any audit ran.
 import ./address { Patch, RegionId, byte_after }
 import ./cache { Cache }
-import ./log { Dropped, Entry }
-import ./page { AuditFailed, region_size }
+import ./history { Checkpoint, Verdict, verdict, writes_of }
+import ./log { Dropped, Entry, Head, LogDamaged }
+import ./page { AuditFailed, Page, PageNumber, region_size }
 
 part proofs/repair
 
 pub type Replay {
+  pub readonly clean: Cache = Cache.new(),
+  pub readonly first_number: Size,
+  pub readonly next_number: Size,
   pub readonly dropped: List<Dropped> = [],
   // The latest dropped transaction to write each region. This only serves to explain a drop.
   dropped_writers: Map<RegionId, Size> = Map(),
+  // Only proofs have these: the entries that it has been given, and what it made of them.
+  pub readonly entries: ProofOnly<List<Entry>> = proof_only([]),
+  pub readonly outcome: ProofOnly<Verdict> = proof_only(Verdict { kept: [], dropped: [] }),
+}
+  // No transaction is skipped, repeated or out of turn.
+  claim @next_number == @first_number + @entries.size
+  claim every i, entry in @entries { entry.number == @first_number + i }
+
+  // It keeps and drops just the right ones, whatever the pages that it hasn't loaded hold.
+  claim every checkpoint: Checkpoint {
+    if checkpoint.includes(@clean.saved) { @outcome == verdict(checkpoint, @entries) }
+  }
+
+  // The pages have had the kept ones' writes and nothing else, and each of the rest is reported.
+  claim @clean.writes == writes_of(@outcome.kept) and @clean.scribbles.is_empty()
+  claim @dropped.size == @outcome.dropped.size
+  claim every i, entry in @outcome.dropped {
+    @dropped[i].number == entry.number and @dropped[i].order == entry.order
+  }
+
+pub fn Replay.new(first_number: Size) -> Replay {
+  Replay { first_number, next_number: first_number }
 }
 
-pub fn Replay.new() -> Replay { Replay {} }
+pub fn Replay.load(edit self, number: PageNumber, take saved: Page) {
+  claim @entries == old @entries and @first_number == old @first_number
+
+  @clean.add(number, saved)
+}
+
+pub fn Replay.into_cache(take self) -> Cache { take @clean }
 
 // Whether the entry read a byte that the clean pages don't have there.
 spec fn read_wrong_byte(clean: Cache, entry: Entry) -> Bool {
@@ -27,16 +59,20 @@ spec fn read_wrong_byte(clean: Cache, entry: Entry) -> Bool {
 }
 
 fn still_holds(clean: Cache, seen: Patch) -> Bool {
-  claim result == clean.has_bytes(seen)
+  claim result == clean.has_bytes(seen) and clean.pages.has(seen.region.page)
 
   clean.region(seen.region)[seen.start..seen.start + seen.bytes.size] == seen.bytes
 }
 
-// Makes the entry's writes or drops it. `clean` has to hold the pages that it touched.
-pub fn Replay.step(edit self, edit clean: Cache, entry: Entry) {
-  claim if read_wrong_byte(old clean, entry) {
+// Makes the entry's writes or drops it. The pages that it touched have to be loaded.
+pub fn Replay.step(edit self, entry: Entry) {
+  spec is_next = entry.number == old @next_number
+  claim if succeeds { @entries == old @entries + [entry] }
+  claim @first_number == old @first_number
+
+  claim if is_next and read_wrong_byte(old @clean, entry) {
     succeeds
-      and identical(clean, old clean)
+      and identical(@clean, old @clean)
       and @dropped.size == old @dropped.size + 1
       and @dropped[..old @dropped.size] == old @dropped
       and @dropped.last() is some(added)
@@ -46,27 +82,44 @@ pub fn Replay.step(edit self, edit clean: Cache, entry: Entry) {
     @dropped == old @dropped
   }
 
-  claim if succeeds and not read_wrong_byte(old clean, entry) {
+  claim if succeeds and not read_wrong_byte(old @clean, entry) {
     every id: RegionId {
       every at in 0..region_size {
-        clean.byte(id, at) == byte_after(entry.writes, id, at, (old clean).byte(id, at))
+        @clean.byte(id, at) == byte_after(entry.writes, id, at, (old @clean).byte(id, at))
       }
     }
   }
 
   claim if fails {
-    any write in entry.writes { not (old clean).is_sound_at(write.region) }
+    not is_next or any write in entry.writes { not (old @clean).is_sound_at(write.region) }
   }
 
-  if entry.reads.first_where(seen => not still_holds(clean, seen)) is some(bad) {
-    @drop(entry, bad.region)
-  } else if not clean.apply(entry.writes) {
-    fail AuditFailed {}
-  }
-}
+  if entry.number != @next_number { fail LogDamaged {} }
 
-fn Replay.drop(edit self, entry: Entry, region: RegionId) {
-  after = @dropped_writers.get(region)
-  @dropped.push(Dropped { number: entry.number, order: entry.order, region, after })
-  for write in entry.writes { @dropped_writers[write.region] = entry.number }
+  spec before = @clean
+  if entry.reads.first_where(seen => not still_holds(@clean, seen)) is some(bad) {
+    after = @dropped_writers.get(bad.region)
+    @dropped.push(Dropped { number: entry.number, order: entry.order, region: bad.region, after })
+    for write in entry.writes { @dropped_writers[write.region] = entry.number }
+    @outcome = proof_only(Verdict { ..@outcome, dropped: @outcome.dropped + [entry] })
+    prove every checkpoint: Checkpoint {
+      if checkpoint.includes(before.saved) { not checkpoint.has_bytes(before.writes, bad) }
+    } by {
+      cache.holds_in_any_checkpoint(before, checkpoint, bad)
+    }
+  } else {
+    prove every checkpoint: Checkpoint {
+      every seen in entry.reads {
+        if checkpoint.includes(before.saved) { checkpoint.has_bytes(before.writes, seen) }
+      }
+    } by {
+      cache.holds_in_any_checkpoint(before, checkpoint, seen)
+    }
+
+    if not @clean.apply(entry.writes) { fail AuditFailed {} }
+    @outcome = proof_only(Verdict { ..@outcome, kept: @outcome.kept + [entry] })
+  }
+
+  @entries = proof_only(@entries + [entry])
+  @next_number += 1
 }
