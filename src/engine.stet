@@ -8,7 +8,7 @@ import ./cache { Cache }
 import ./data_file { DataFile }
 import ./log { Dropped, Entry, Head }
 import ./page { AuditFailed, Page, PageNumber }
-import ./repair { Replay }
+import ./repair
 import ./store
 import ./transaction { Transaction }
 
@@ -64,40 +64,25 @@ pub fn open(folder: Path, limits: Limits = Limits {}) -> Engine {
 // Goes back to the log's checkpoint, replays the entries that no bad byte influenced, and saves the
 // result as a new checkpoint. Until that's saved the log is as it was, so this can be begun again.
 fn Engine.rebuild(edit self, contents: log.Contents, suspects: [Suspect]) {
-  @next_number = contents.head.next_number
-  @checkpoint_number = @next_number
-  @dropped = Map.of(contents.head.dropped, order => (order.number, order))
+  @cache = Cache.new()
   if not contents.pages.is_empty() {
     @file.record(contents.head.saved_pages, contents.pages)
     @file.save(contents.head.saved_pages, contents.pages)
   }
 
-  @cache = Cache.new()
-  var replay = Replay.new(@next_number)
-  contents.each_entry(entry => {
-    for seen in entry.reads { load_clean(edit replay, @file, seen.region.page) }
-    for write in entry.writes { load_clean(edit replay, @file, write.region.page) }
-    replay.step(entry)
-
-    // If a reentered order is dropped again, it's listed under its new number alone.
-    @settle(entry.settles)
-  })
-
+  replay = repair.replay(contents, @file)
+  @checkpoint_number = replay.first_number
   @next_number = replay.next_number
+  @dropped = Map.of(replay.listed(contents.head.dropped), order => (order.number, order))
   dropped = copy replay.dropped
-  @cache = replay.into_cache()
-  for order in dropped { @dropped[order.number] = order }
   replayed = @next_number - @checkpoint_number - dropped.size
+  @cache = replay.into_cache()
 
   if not @cache.audit().is_empty() { fail AuditFailed {} }
   if not contents.is_bare or contents.head.manifest is none { @save() }
   if not suspects.is_empty() or not dropped.is_empty() {
     @repairs.push(Repair { suspects, replayed, dropped })
   }
-}
-
-fn load_clean(edit replay: Replay, file: DataFile, number: PageNumber) {
-  if not replay.clean.pages.has(number) { replay.load(number, file.read(number)) }
 }
 
 // Returns the repairs that have been made since it was last called. They're already durable.

@@ -52,7 +52,8 @@ pub type Contents {
   pub readonly is_bare: Bool,
   // Where the last whole frame ends.
   end: Size,
-  batches: List<List<u8>>,
+  // The batches, one after another.
+  pub readonly body: List<u8>,
 }
 
 fn next_frame(log: [u8], generation: u64, edit offset: Size) -> [u8]? {
@@ -74,21 +75,62 @@ pub fn parse(log: [u8]) -> Contents {
     pages[number] = Page.from_image(image, number) else fail LogDamaged {}
   }
 
-  var batches = List<List<u8>>()
-  while next_frame(log, head.generation, edit offset) is some(batch) { batches.push(batch) }
+  var body = List<u8>()
+  while next_frame(log, head.generation, edit offset) is some(batch) { body.extend(batch) }
   if frames.has_frame_after(log, head.generation, offset) { fail LogDamaged {} }
 
-  Contents { head, pages, is_bare, end: offset, batches }
+  Contents { head, pages, is_bare, end: offset, body }
 }
 
-pub fn Contents.each_entry<E>(self, visit: fn(Entry) fails E) {
-  for batch in @batches {
-    var at = 0
-    while at < batch.size {
-      entry = bytes.try_decode_at<Entry>(batch, edit at) else fail LogDamaged {}
-      visit(entry)
+// Reads the entry that starts at `at` in the body, and moves `at` past it.
+pub fn Contents.next_entry(self, edit at: Int) -> Entry {
+  claim every logged: List<Entry> {
+    every done in 0..logged.size {
+      if spells(@body, logged) and old at == encoded(logged[..done]).size {
+        succeeds and result == logged[done] and at == encoded(logged[..done + 1]).size
+      }
     }
   }
+
+  prove every logged: List<Entry> {
+    every done in 0..logged.size {
+      if spells(@body, logged) and at == encoded(logged[..done]).size {
+        appears_at(@body, bytes.written(logged[done]), at)
+          and bytes.fits(logged[done])
+          and encoded(logged[..done + 1]).size == at + bytes.written(logged[done]).size
+      }
+    }
+  } by {
+    splits_at(logged, done)
+  }
+
+  bytes.try_decode_at<Entry>(@body, edit at) else fail LogDamaged {}
+}
+
+pub spec fn encoded(entries: [Entry]) -> [u8] {
+  claim result.size >= entries.size
+
+  last = entries.last() else return []
+  encoded(entries[..entries.size - 1]) + bytes.written(last)
+}
+
+// Whether these are the bytes that a Writer makes of these entries.
+pub spec fn spells(body: [u8], entries: [Entry]) -> Bool {
+  body == encoded(entries) and every entry in entries { bytes.fits(entry) }
+}
+
+pub proof fn splits_at(entries: [Entry], done: Int) {
+  require 0 <= done <= entries.size
+  claim encoded(entries[..done]).is_prefix_of(encoded(entries))
+  claim if done < entries.size {
+    encoded(entries[..done + 1]) == encoded(entries[..done]) + bytes.written(entries[done])
+      and encoded(entries[..done + 1]).is_prefix_of(encoded(entries))
+      and encoded(entries[..done]).size < encoded(entries).size
+  }
+
+  decreases entries.size - done
+
+  if done < entries.size { splits_at(entries, done + 1) }
 }
 
 // Replaces the log with a checkpoint, all or nothing. `pages` has those that the head names.

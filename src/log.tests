@@ -9,8 +9,9 @@ fn entry(number: Size) -> Entry {
 }
 
 fn entries_in(log: [u8]) -> List<Entry> {
-  var entries = List<Entry>()
-  parse(log).each_entry(each => entries.push(each))
+  contents = parse(log)
+  var entries = List<Entry>(), at = 0
+  while at < contents.body.size { entries.push(contents.next_entry(edit at)) }
   entries
 }
 

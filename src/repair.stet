@@ -8,9 +8,10 @@
 // begun again, or if the process died before any audit ran.
 import ./address { Patch, RegionId, byte_after }
 import ./cache { Cache }
+import ./data_file { DataFile }
 import ./history { Checkpoint, Verdict, verdict, writes_of }
-import ./log { Dropped, Entry, Head, LogDamaged }
-import ./page { AuditFailed, Page, PageNumber, region_size }
+import ./log { Contents, Dropped, Entry, LogDamaged, encoded, spells }
+import ./page { AuditFailed, PageNumber, region_size }
 
 part proofs/repair
 
@@ -21,6 +22,8 @@ pub type Replay {
   pub readonly dropped: List<Dropped> = [],
   // The latest dropped transaction to write each region. This only serves to explain a drop.
   dropped_writers: Map<RegionId, Size> = Map(),
+  // The orders from before the checkpoint that were reentered or dismissed.
+  settled: Set<Size> = Set(),
   // Only proofs have these: the entries that it has been given, and what it made of them.
   pub readonly entries: ProofOnly<List<Entry>> = proof_only([]),
   pub readonly outcome: ProofOnly<Verdict> = proof_only(Verdict { kept: [], dropped: [] }),
@@ -40,15 +43,64 @@ pub type Replay {
   claim every i, entry in @outcome.dropped {
     @dropped[i].number == entry.number and @dropped[i].order == entry.order
   }
+  claim every number: Size { @settled.has(number) == is_settled(@entries, number) }
 
-pub fn Replay.new(first_number: Size) -> Replay {
-  Replay { first_number, next_number: first_number }
+pub spec fn is_settled(entries: [Entry], number: Size) -> Bool {
+  any entry in entries { entry.settles == number }
 }
 
-pub fn Replay.load(edit self, number: PageNumber, take saved: Page) {
+// Replays a log's entries over its checkpoint, which has to be in the data file.
+pub fn replay(contents: Contents, file: DataFile) -> Replay {
+  // It's given every entry that the log has, in order.
+  claim every logged: List<Entry> {
+    if succeeds and spells(contents.body, logged) { result.entries == logged }
+  }
+
+  claim if succeeds { result.first_number == contents.head.next_number }
+
+  var replay = Replay.new(contents.head.next_number), at = 0
+  while at < contents.body.size {
+    invariant replay.first_number == contents.head.next_number
+    invariant every logged: List<Entry> {
+      if spells(contents.body, logged) {
+        replay.entries.size <= logged.size
+          and replay.entries == logged[..replay.entries.size]
+          and at == encoded(logged[..replay.entries.size]).size
+      }
+    }
+
+    entry = contents.next_entry(edit at)
+    for seen in entry.reads { replay.load(file, seen.region.page) }
+    for write in entry.writes { replay.load(file, write.region.page) }
+    replay.step(entry)
+  }
+
+  prove every logged: List<Entry> {
+    if spells(contents.body, logged) { replay.entries == logged }
+  } by {
+    if spells(contents.body, logged) { log.splits_at(logged, replay.entries.size) }
+  }
+
+  replay
+}
+
+fn Replay.new(first_number: Size) -> Replay { Replay { first_number, next_number: first_number } }
+
+fn Replay.load(edit self, file: DataFile, number: PageNumber) {
   claim @entries == old @entries and @first_number == old @first_number
 
-  @clean.add(number, saved)
+  if not @clean.pages.has(number) { @clean.add(number, file.read(number)) }
+}
+
+// Returns the orders that now need reentering, given those that did at the checkpoint. If a
+// reentered order is dropped again, it's listed under its new number alone.
+pub fn Replay.listed(self, earlier: [Dropped]) -> List<Dropped> {
+  claim every order: Dropped {
+    result.has(order)
+      == (@dropped.has(order) or (earlier.has(order) and not is_settled(@entries, order.number)))
+  }
+
+  earlier.filter(order => not @settled.has(order.number)) + @dropped
 }
 
 pub fn Replay.into_cache(take self) -> Cache { take @clean }
@@ -65,7 +117,7 @@ fn still_holds(clean: Cache, seen: Patch) -> Bool {
 }
 
 // Makes the entry's writes or drops it. The pages that it touched have to be loaded.
-pub fn Replay.step(edit self, entry: Entry) {
+fn Replay.step(edit self, entry: Entry) {
   spec is_next = entry.number == old @next_number
   claim if succeeds { @entries == old @entries + [entry] }
   claim @first_number == old @first_number
@@ -120,6 +172,7 @@ pub fn Replay.step(edit self, entry: Entry) {
     @outcome = proof_only(Verdict { ..@outcome, kept: @outcome.kept + [entry] })
   }
 
+  if entry.settles is some(number) { @settled.add(number) }
   @entries = proof_only(@entries + [entry])
   @next_number += 1
 }
