@@ -100,6 +100,19 @@ pub fn DataFile.save(self, numbers: [PageNumber], pages: Map<PageNumber, Page>) 
     at % image_size == 0 and u32.of(at / image_size) is some(number) and passes_audit(image, number)
   }
 
+  // Each is written, and then synced.
+  claim if succeeds {
+    every number in numbers {
+      any io.File.write_at(_, at, image) returned _ {
+        at == number * image_size and pages.get(number) is some(held) and image == held.image
+      }
+    }
+  }
+
+  claim if succeeds {
+    after io.File.write_at returned _ { io.File.sync returned _ }
+  }
+
   for number in numbers {
     @file.write_at(Int(number) * image_size, pages[number].audited_image(number))
   }

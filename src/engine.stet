@@ -5,8 +5,9 @@
 import io
 import ./address { Span, Suspect }
 import ./cache { Cache }
+import ./checkpoint
 import ./data_file { DataFile }
-import ./log { Dropped, Entry, Head }
+import ./log { Dropped, Entry }
 import ./page { AuditFailed, Page, PageNumber }
 import ./repair
 import ./store
@@ -186,30 +187,8 @@ pub fn Engine.checkpoint(edit self) {
   if @cache.pages.size > @limits.cached_pages { @cache = Cache.new() }
 }
 
-// The pages go to the log first. Once that's replaced the checkpoint has happened, and if the copy
-// to the data file is interrupted, `rebuild` makes it again.
 fn Engine.save(edit self) {
-  dirty = @cache.dirty.keys().sorted()
-  if not dirty.is_empty() {
-    @file.record(dirty, @cache.pages)
-    @replace_log(dirty)
-    @file.save(dirty, @cache.pages)
-  }
-
-  @replace_log([])
+  @writer = checkpoint.save(@writer, edit @file, @cache, @next_number, @dropped_orders())
   @cache.mark_saved()
   @checkpoint_number = @next_number
-}
-
-fn Engine.replace_log(edit self, saved_pages: [PageNumber]) {
-  head = Head {
-    generation: @writer.generation + 1,
-    next_number: @next_number,
-    saved_pages,
-    dropped: @dropped_orders(),
-    manifest: @file.manifest,
-  }
-
-  log.replace(@folder, head, @cache.pages)
-  @writer = log.open(@folder, head.generation)
 }

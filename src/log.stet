@@ -153,7 +153,7 @@ pub fn replace(folder: Path, head: Head, pages: Map<PageNumber, Page>) {
 // Adds entries to a log that's bare. One with anything else in it has to be replaced first, since
 // an earlier process may have left bytes there that read back but never reached the disk.
 pub type Writer {
-  folder: Path,
+  pub readonly folder: Path,
   file: io.File,
   pub readonly generation: u64,
   bare_size: Size,
@@ -176,6 +176,21 @@ pub fn Writer.add(edit self, entry: Entry) { bytes.encode_to(entry, edit @batch)
 
 pub fn Writer.sync(edit self) {
   claim before io.File.write_at(file, _, _) { file.name == path_in(old @folder).display() }
+
+  // The batch is written after the last one, and then synced.
+  claim if succeeds and not (old @batch).is_empty() {
+    any frames.wrap(payload, _, _) returned frame {
+      payload == old @batch and any io.File.write_at(_, at, data) returned _ {
+        at == old @synced_size and data == frame
+      }
+    }
+  }
+
+  claim if succeeds {
+    after io.File.write_at returned _ { io.File.sync returned _ }
+  }
+
+  claim if succeeds { @batch.is_empty() }
 
   if @batch.is_empty() { return }
 

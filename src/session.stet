@@ -1,5 +1,6 @@
 // Drives the engine from a script, and reports what happens.
 import io
+import system { Stdout }
 import ./engine { Engine, Limits, NoSuchPage, Repair }
 import ./log { Dropped }
 import ./orders
@@ -19,6 +20,9 @@ pub BadLine is Shown {
 
 // A bad line ends the run, and the orders before it stand.
 pub fn run(folder: Path, limits: Limits, take input: io.Reader) {
+  // Nothing is reported except by `flush`, which makes it durable first.
+  claim never uses Stdout except [Session.flush]
+
   var session = Session { engine: engine.open(folder, limits) }, line_number: Size = 0
   session.note_repairs()
 
@@ -114,6 +118,8 @@ fn Session.checkpoint(edit self) {
 }
 
 fn Session.flush(edit self) {
+  claim before io.write_stdout(_) { log.Writer.sync returned _ }
+
   @engine.sync()
   if not @output.is_empty() { io.write_stdout(replace(edit @output, "")) }
 }

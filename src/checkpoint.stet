@@ -1,0 +1,49 @@
+// Saves a checkpoint, in an order that a crash can interrupt anywhere.
+import ./cache { Cache }
+import ./data_file { DataFile }
+import ./log { Dropped, Head }
+
+// The pages go to the log first. Once that's replaced the checkpoint has happened, and if the copy
+// to the data file is interrupted, the recovery makes it again. Returns the new log's writer.
+pub fn save(
+  replaced: log.Writer,
+  edit file: DataFile,
+  cache: Cache,
+  next_number: Size,
+  dropped: [Dropped],
+) -> log.Writer {
+  // No page is overwritten until the log has a durable copy of the new one.
+  claim before DataFile.save(_, numbers, pages) {
+    identical(pages, cache.pages)
+      and any log.replace(_, head, _) returned _ { head.saved_pages == numbers }
+  }
+
+  // The old log isn't given up unless each changed page is in the new one or in the data file.
+  claim before log.replace(_, head, pages) {
+    identical(pages, cache.pages) and every number in cache.dirty {
+      head.saved_pages.has(number)
+        or any DataFile.save(_, numbers, _) returned _ { numbers.has(number) }
+    }
+  }
+
+  claim before log.replace(_, head, _) {
+    head.next_number == next_number and head.dropped == dropped
+  }
+
+  claim if succeeds { log.replace returned _ }
+
+  dirty = cache.dirty.keys().sorted()
+  file.record(dirty, cache.pages)
+  var head = Head { generation: replaced.generation, next_number, dropped, manifest: file.manifest }
+  if not dirty.is_empty() {
+    head.generation += 1
+    head.saved_pages = dirty
+    log.replace(replaced.folder, head, cache.pages)
+    file.save(dirty, cache.pages)
+  }
+
+  head.generation += 1
+  head.saved_pages = []
+  log.replace(replaced.folder, head, cache.pages)
+  log.open(replaced.folder, head.generation)
+}
