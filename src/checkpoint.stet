@@ -30,7 +30,7 @@ pub fn save(
     head.next_number == next_number and head.dropped == dropped
   }
 
-  claim if succeeds { log.replace returned _ }
+  claim if succeeds { log.replace returned _ and result.entries.is_empty() }
 
   dirty = cache.dirty.keys().sorted()
   file.record(dirty, cache.pages)

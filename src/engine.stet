@@ -3,15 +3,18 @@
 // The data file changes only at a checkpoint, so it and the log can always rebuild the pages
 // without trusting anything that's in memory. After a failure, drop the Engine and open it again.
 import io
-import ./address { Span, Suspect }
+import ./address { RegionId, Span, Suspect }
 import ./cache { Cache }
 import ./checkpoint
 import ./data_file { DataFile }
+import ./history { Checkpoint, Scribble, is_faithful, is_scribbled, verdict, writes_of }
 import ./log { Dropped, Entry }
-import ./page { AuditFailed, Page, PageNumber }
+import ./page { AuditFailed, Page, PageNumber, region_size }
 import ./repair
 import ./store
 import ./transaction { Transaction }
+
+part proofs/engine
 
 pub const default_cached_pages = 16_384
 
@@ -45,6 +48,25 @@ pub type Engine {
   pub readonly dropped: Map<Size, Dropped> = Map(),
   repairs: List<Repair> = [],
 }
+  // Since the checkpoint, the log has been given each write that the pages have had, in order.
+  claim @cache.writes == writes_of(@writer.entries)
+  claim @next_number == @checkpoint_number + @writer.entries.size
+  claim every i, entry in @writer.entries { entry.number == @checkpoint_number + i }
+
+  // It has also been given the bytes that were really read.
+  claim every saved: Checkpoint {
+    if saved.includes(@cache.saved) { is_faithful(saved, @writer.entries, @cache.scribbles) }
+  }
+
+  claim every number, order in @dropped { order.number == number }
+
+// Whether nothing but a scribble has changed what the transaction read.
+pub spec fn Engine.is_current(self, transaction: Transaction) -> Bool {
+  every seen in transaction.reads {
+    @cache.pages.has(seen.region.page)
+      and (is_scribbled(@cache.scribbles, seen.region) or @cache.has_bytes(seen))
+  }
+}
 
 // Opens a store, and recovers it if its last process didn't stop cleanly.
 pub fn open(folder: Path, limits: Limits = Limits {}) -> Engine {
@@ -65,22 +87,59 @@ pub fn open(folder: Path, limits: Limits = Limits {}) -> Engine {
 // Goes back to the log's checkpoint, replays the entries that no bad byte influenced, and saves the
 // result as a new checkpoint. Until that's saved the log is as it was, so this can be begun again.
 fn Engine.rebuild(edit self, contents: log.Contents, suspects: [Suspect]) {
-  @cache = Cache.new()
+  proved require @writer.entries.is_empty()
+
+  // The engine goes on from just what the replay of this log made.
+  claim before repair.replay(replayed, _) {
+    identical(replayed, contents) and (contents.pages.is_empty() or DataFile.save returned _)
+  }
+
+  claim if succeeds {
+    last repair.replay returned replay
+      and identical(@cache.pages, replay.clean.pages)
+      and @next_number == replay.next_number
+      and every _, order in @dropped { replay.is_listed(contents.head.dropped, order) }
+      and every number: Size {
+        @dropped.has(number)
+          == (replay.dropped.any(order => order.number == number)
+            or (contents.head.dropped.any(order => order.number == number)
+              and not repair.is_settled(replay.entries, number)))
+      }
+  }
+
+  // That's what it saves, too.
+  claim if succeeds and not contents.is_bare { checkpoint.save returned _ }
+  claim before checkpoint.save(_, _, cache, next_number, listed) {
+    last repair.replay returned replay
+      and identical(cache, replay.clean)
+      and next_number == replay.next_number
+      and every order: Dropped {
+        listed.has(order) == replay.is_listed(contents.head.dropped, order)
+      }
+  }
+
   if not contents.pages.is_empty() {
     @file.record(contents.head.saved_pages, contents.pages)
     @file.save(contents.head.saved_pages, contents.pages)
   }
 
   replay = repair.replay(contents, @file)
-  @checkpoint_number = replay.first_number
-  @next_number = replay.next_number
-  @dropped = Map.of(replay.listed(contents.head.dropped), order => (order.number, order))
+  next_number = replay.next_number
+  listed = replay.listed(contents.head.dropped)
   dropped = copy replay.dropped
-  replayed = @next_number - @checkpoint_number - dropped.size
-  @cache = replay.into_cache()
+  replayed = next_number - replay.first_number - dropped.size
+  var clean = replay.into_cache()
 
-  if not @cache.audit().is_empty() { fail AuditFailed {} }
-  if not contents.is_bare or contents.head.manifest is none { @save() }
+  if not clean.audit().is_empty() { fail AuditFailed {} }
+  if not contents.is_bare or contents.head.manifest is none {
+    @writer = checkpoint.save(@writer, edit @file, clean, next_number, listed)
+  }
+
+  clean.mark_saved()
+  @cache = clean
+  @next_number = next_number
+  @checkpoint_number = next_number
+  @dropped = Map.of(listed, order => (order.number, order))
   if not suspects.is_empty() or not dropped.is_empty() {
     @repairs.push(Repair { suspects, replayed, dropped })
   }
@@ -94,10 +153,6 @@ pub fn Engine.dropped_orders(self) -> List<Dropped> {
   @dropped.values().sorted_by(order => order.number)
 }
 
-fn Engine.settle(edit self, number: Size?) {
-  if number is some(settled) { _ = @dropped.swap_remove(settled) }
-}
-
 fn Engine.load(edit self, number: PageNumber) {
   if @cache.pages.has(number) { return }
   if number >= @file.manifest.page_count { fail NoSuchPage { number } }
@@ -105,11 +160,18 @@ fn Engine.load(edit self, number: PageNumber) {
 }
 
 pub fn Engine.read(edit self, edit transaction: Transaction, span: Span) -> List<u8> {
+  claim transaction.only_read(old transaction, @cache)
+  claim if succeeds { transaction.accounts_for_all(span, result) }
+  claim if (old self).is_current(old transaction) { @is_current(transaction) }
+
   @load(span.page)
   transaction.read(@cache, span)
 }
 
 pub fn Engine.write(edit self, edit transaction: Transaction, span: Span, bytes: [u8]) {
+  claim transaction.reads == old transaction.reads
+  claim if (old self).is_current(old transaction) { @is_current(transaction) }
+
   @load(span.page)
   transaction.write(span, bytes)
 }
@@ -126,10 +188,42 @@ pub fn Engine.commit(
   settles: Size? = none,
 ) -> Commit {
   require if settles is some(settled) { @dropped.has(settled) }
+  proved require @is_current(transaction)
 
+  // The log gets all of its reads and writes, and nothing else comes off the list.
+  claim if succeeds and result is :committed(number) {
+    @writer.entries.size == (old @writer.entries).size + 1
+      and (old @writer.entries).is_prefix_of(@writer.entries)
+      and @writer.entries.last() is some(entry)
+      and entry.number == number
+      and entry.order == order
+      and entry.reads == (old transaction).reads
+      and entry.writes == (old transaction).writes
+      and entry.settles == settles
+      and every other: Size {
+        @dropped.get(other) == if settles == other { none } else { (old @dropped).get(other) }
+      }
+  }
+
+  // It's only put off if it would write to a damaged region.
+  claim if every write in transaction.writes { (old @cache).is_sound_at(write.region) } {
+    succeeds and result is :committed(_)
+  }
+
+  spec before = @cache
   if not @cache.apply(transaction.writes) {
     @audit()
     return :run_again
+  }
+
+  prove every saved: Checkpoint {
+    every seen in transaction.reads {
+      if saved.includes(before.saved) {
+        is_scribbled(before.scribbles, seen.region) or saved.has_bytes(before.writes, seen)
+      }
+    }
+  } by {
+    cache.holds_in_any_checkpoint(before, saved, seen)
   }
 
   number = @next_number
@@ -141,7 +235,7 @@ pub fn Engine.commit(
     settles,
   })
 
-  @settle(settles)
+  if settles is some(settled) { _ = @dropped.swap_remove(settled) }
   @next_number += 1
 
   :committed(number)
@@ -171,15 +265,30 @@ pub fn Engine.is_checkpoint_due(self) -> Bool {
 
 // Audits every page in memory, and repairs the store if one fails.
 pub fn Engine.audit(edit self) {
+  claim if succeeds {
+    every part: Suspect { not @cache.is_damaged_at(part) }
+  }
+
+  // If the log's batches read back as they were written, the replay is of all that was committed.
+  claim every repair.replay(contents, _) returned replay {
+    if contents.body == (old @writer).body() { replay.entries == old @writer.entries }
+  }
+
   suspects = @cache.audit()
   if suspects.is_empty() { return }
 
   contents = @writer.read_back()
   @file = data_file.open(@folder, contents.head.manifest)
+  @writer = log.open(@folder, contents.head.generation)
+  @cache = Cache.new()
+  @checkpoint_number = @next_number
   @rebuild(contents, suspects)
 }
 
 pub fn Engine.checkpoint(edit self) {
+  claim if succeeds { @writer.entries.is_empty() }
+  claim before Engine.save(_) { Engine.audit returned _ }
+
   @audit()
   if @next_number != @checkpoint_number { @save() }
 
@@ -188,6 +297,13 @@ pub fn Engine.checkpoint(edit self) {
 }
 
 fn Engine.save(edit self) {
+  claim if succeeds { checkpoint.save returned _ }
+  claim before checkpoint.save(_, _, cache, next_number, listed) {
+    identical(cache, old @cache)
+      and next_number == old @next_number
+      and every order: Dropped { listed.has(order) == (old @dropped).values().has(order) }
+  }
+
   @writer = checkpoint.save(@writer, edit @file, @cache, @next_number, @dropped_orders())
   @cache.mark_saved()
   @checkpoint_number = @next_number

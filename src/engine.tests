@@ -1,5 +1,4 @@
 import system { FakeDisk }
-import ./address { RegionId }
 import ./helpers { span }
 
 with Fs, Disk, FileInfo, FileControl = FakeDisk.new()

@@ -56,3 +56,12 @@ pub spec fn verdict(checkpoint: Checkpoint, entries: [Entry]) -> Verdict {
     Verdict { ..before, dropped: before.dropped + [last] }
   }
 }
+
+// Whether each transaction is logged as reading what those before it left, outside the scribbles.
+pub spec fn is_faithful(checkpoint: Checkpoint, entries: [Entry], scribbles: [Scribble]) -> Bool {
+  every i, entry in entries {
+    every seen in entry.reads {
+      is_scribbled(scribbles, seen.region) or checkpoint.has_bytes(writes_of(entries[..i]), seen)
+    }
+  }
+}

@@ -159,20 +159,34 @@ pub type Writer {
   bare_size: Size,
   synced_size: Size,
   batch: List<u8> = [],
+  // Only proofs have these: the entries that it has been given, and the batches that it has synced.
+  pub readonly entries: ProofOnly<List<Entry>> = proof_only([]),
+  synced_body: ProofOnly<List<u8>> = proof_only([]),
 }
+  claim spells(@synced_body + @batch, @entries)
   claim @file.name == path_in(@folder).display()
 
 pub fn open(folder: Path, generation: u64) -> Writer {
+  claim if succeeds { result.entries.is_empty() }
+
   file = io.open_to_write(path_in(folder), create: false)
   size = file.size()
   Writer { folder, file, generation, bare_size: size, synced_size: size }
 }
 
+// What the log holds after its head, without the frames' headers, once it's synced.
+pub spec fn Writer.body(self) -> [u8] { @synced_body + @batch }
+
 // Leaves out the head, which a checkpoint wouldn't shrink.
 pub fn Writer.added_size(self) -> Size { @synced_size - @bare_size + @batch.size }
 
 // The entry stays in memory until the next sync.
-pub fn Writer.add(edit self, entry: Entry) { bytes.encode_to(entry, edit @batch) }
+pub fn Writer.add(edit self, entry: Entry) {
+  claim @entries == old @entries + [entry]
+
+  bytes.encode_to(entry, edit @batch)
+  @entries = proof_only(@entries + [entry])
+}
 
 pub fn Writer.sync(edit self) {
   claim before io.File.write_at(file, _, _) { file.name == path_in(old @folder).display() }
@@ -190,7 +204,11 @@ pub fn Writer.sync(edit self) {
     after io.File.write_at returned _ { io.File.sync returned _ }
   }
 
-  claim if succeeds { @batch.is_empty() }
+  claim if succeeds {
+    @batch.is_empty() and @synced_body == old @synced_body + old @batch
+  }
+
+  claim @entries == old @entries
 
   if @batch.is_empty() { return }
 
@@ -198,11 +216,14 @@ pub fn Writer.sync(edit self) {
   @file.write_at(@synced_size, frame)
   @file.sync()
   @synced_size += frame.size
+  @synced_body = proof_only(@synced_body + @batch)
   @batch.clear()
 }
 
 // Syncs the log and reads it all back. There has been no crash, so a bad last batch is damage.
 pub fn Writer.read_back(edit self) -> Contents {
+  claim @entries == old @entries
+
   @sync()
   contents = parse(@file.read_all())
   if contents.end != @synced_size { fail LogDamaged {} }

@@ -1,6 +1,7 @@
 // Runs an order as one transaction.
 import codec
 import ./address { Span }
+import ./cache
 import ./engine { Engine, NoSuchPage }
 import ./script { Order, Step, Value }
 import ./transaction { Transaction }
@@ -12,15 +13,19 @@ type Refusal { reason: Text }
 
 // A refused order changes nothing. `settles` is the dropped order that this one reenters.
 pub fn run(edit engine: Engine, order: Order, settles: Size?) -> Outcome {
+  claim before Engine.commit(_, transaction, text, settled) {
+    last try_steps returned attempt
+      and identical(transaction, attempt.transaction)
+      and text == order.text
+      and settled == settles
+  }
+
   loop {
-    var attempt = Attempt {}
-    for step in order.steps {
-      attempt.perform(edit engine, step) catch e {
-        match e {
-          Refusal(refusal) => return :refused(refusal.reason)
-          NoSuchPage(missing) => return :refused("there's no page {missing.number}")
-          else => fail e
-        }
+    attempt = try_steps(edit engine, order.steps) catch e {
+      match e {
+        Refusal(refusal) => return :refused(refusal.reason)
+        NoSuchPage(missing) => return :refused("there's no page {missing.number}")
+        else => fail e
       }
     }
 
@@ -33,7 +38,34 @@ pub fn run(edit engine: Engine, order: Order, settles: Size?) -> Outcome {
 
 type Attempt { transaction: Transaction = Transaction.new(), shown: Text = "" }
 
+// Whether every read so far was noted in this transaction, and is still there.
+spec fn has_every_read(transaction: Transaction) -> Bool {
+  every Engine.read(_, reader, _) returned _ { reader.reads.is_prefix_of(transaction.reads) }
+}
+
+fn try_steps(edit engine: Engine, steps: [Step]) -> Attempt {
+  claim if succeeds {
+    engine.is_current(result.transaction) and has_every_read(result.transaction)
+  }
+
+  // The steps have no other way to see a page.
+  claim never uses cache.Cache.page except [Engine.read]
+  claim never uses files except [Engine.read, Engine.write]
+
+  var attempt = Attempt {}
+  for step in steps {
+    invariant engine.is_current(attempt.transaction) and has_every_read(attempt.transaction)
+
+    attempt.perform(edit engine, step)
+  }
+
+  attempt
+}
+
 fn Attempt.perform(edit self, edit engine: Engine, step: Step) {
+  claim if (old engine).is_current(old @transaction) { engine.is_current(@transaction) }
+  claim (old @transaction).reads.is_prefix_of(@transaction.reads) and has_every_read(@transaction)
+
   match step {
     :assign(span, operator, factors) => {
       operand = @product(edit engine, factors)
@@ -64,8 +96,15 @@ fn in_range(result: Int?) -> Int {
 }
 
 fn Attempt.product(edit self, edit engine: Engine, factors: [Value]) -> Int {
+  claim if (old engine).is_current(old @transaction) { engine.is_current(@transaction) }
+  claim (old @transaction).reads.is_prefix_of(@transaction.reads) and has_every_read(@transaction)
+
   var product = 1
   for factor in factors {
+    invariant if (old engine).is_current(old @transaction) { engine.is_current(@transaction) }
+    invariant (old @transaction).reads.is_prefix_of(@transaction.reads)
+      and has_every_read(@transaction)
+
     product = in_range(product.checked_mul(@evaluate(edit engine, factor)))
   }
 
@@ -73,6 +112,9 @@ fn Attempt.product(edit self, edit engine: Engine, factors: [Value]) -> Int {
 }
 
 fn Attempt.evaluate(edit self, edit engine: Engine, value: Value) -> Int {
+  claim if (old engine).is_current(old @transaction) { engine.is_current(@transaction) }
+  claim (old @transaction).reads.is_prefix_of(@transaction.reads) and has_every_read(@transaction)
+
   match value {
     :constant(number) => number
     :stored(span) => @number_at(edit engine, span)

@@ -13,8 +13,6 @@ import ./history { Checkpoint, Verdict, verdict, writes_of }
 import ./log { Contents, Dropped, Entry, LogDamaged, encoded, spells }
 import ./page { AuditFailed, PageNumber, region_size }
 
-part proofs/repair
-
 pub type Replay {
   pub readonly clean: Cache = Cache.new(),
   pub readonly first_number: Size,
@@ -92,13 +90,14 @@ fn Replay.load(edit self, file: DataFile, number: PageNumber) {
   if not @clean.pages.has(number) { @clean.add(number, file.read(number)) }
 }
 
+pub spec fn Replay.is_listed(self, earlier: [Dropped], order: Dropped) -> Bool {
+  @dropped.has(order) or (earlier.has(order) and not is_settled(@entries, order.number))
+}
+
 // Returns the orders that now need reentering, given those that did at the checkpoint. If a
 // reentered order is dropped again, it's listed under its new number alone.
 pub fn Replay.listed(self, earlier: [Dropped]) -> List<Dropped> {
-  claim every order: Dropped {
-    result.has(order)
-      == (@dropped.has(order) or (earlier.has(order) and not is_settled(@entries, order.number)))
-  }
+  claim every order: Dropped { result.has(order) == @is_listed(earlier, order) }
 
   earlier.filter(order => not @settled.has(order.number)) + @dropped
 }

@@ -38,6 +38,14 @@ spec fn Transaction.accounts_for(self, id: RegionId, at: Int, byte: u8) -> Bool 
   any seen in @reads { seen.covers(id, at) and seen.bytes[at - seen.start] == byte }
 }
 
+pub spec fn Transaction.accounts_for_all(self, span: Span, bytes: [u8]) -> Bool {
+  bytes.size == span.size and every id: RegionId {
+    every at in 0..region_size {
+      if span.position_of(id, at) is some(position) { @accounts_for(id, at, bytes[position]) }
+    }
+  }
+}
+
 // Whether it's as it was before, except for more reads, which are of the cache's bytes.
 pub spec fn Transaction.only_read(self, before: Transaction, cache: Cache) -> Bool {
   @writes == before.writes
@@ -49,14 +57,10 @@ pub spec fn Transaction.only_read(self, before: Transaction, cache: Cache) -> Bo
 
 // Bytes that the transaction wrote itself don't come from the page, so they aren't noted as read.
 pub fn Transaction.read(edit self, cache: Cache, span: Span) -> List<u8> {
-  claim @only_read(old self, cache) and result.size == span.size
+  claim @only_read(old self, cache)
 
   // No byte leaves the cache without being noted.
-  claim every id: RegionId {
-    every at in 0..region_size {
-      if span.position_of(id, at) is some(position) { @accounts_for(id, at, result[position]) }
-    }
-  }
+  claim @accounts_for_all(span, result)
 
   // Nothing else is noted, which could get it dropped for bytes that it never saw.
   claim every i in (old @reads).size..@reads.size { @took_from_page(span, @reads[i]) }
