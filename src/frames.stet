@@ -41,6 +41,13 @@ pub fn has_frame_after(log: [u8], generation: u64, offset: Size) -> Bool {
   any later in offset + 1..log.size { payload_at(log, generation, later) is not none }
 }
 
+// A frame that's in its place reads back, whatever is around it.
+pub proof fn reads_back(log: [u8], payload: [u8], generation: u64, offset: Size) {
+  claim if wrap(payload, generation, offset) returns frame and appears_at(log, frame, offset) {
+    frame.size == header_size + payload.size and payload_at(log, generation, offset) == payload
+  }
+}
+
 test "a frame only reads back in its own place" (payload: List<u8>, generation: u64) {
   frame = wrap(payload, generation, 3)
   expect payload_at(concat(["abc", frame]), generation, 3) == payload[..]
