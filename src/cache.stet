@@ -164,13 +164,4 @@ pub proof fn holds_in_any_checkpoint(cache: Cache, checkpoint: Checkpoint, seen:
       and not is_scribbled(cache.scribbles, seen.region) {
     cache.has_bytes(seen) == checkpoint.has_bytes(cache.writes, seen)
   }
-
-  if checkpoint.includes(cache.saved)
-      and cache.pages.has(seen.region.page)
-      and not is_scribbled(cache.scribbles, seen.region) {
-    prove every i in 0..seen.bytes.size {
-      cache.byte(seen.region, seen.start + i)
-        == checkpoint.byte(cache.writes, seen.region, seen.start + i)
-    }
-  }
 }

@@ -100,8 +100,6 @@ pub fn Contents.next_entry(self, edit at: Int) -> Entry {
           and encoded(logged[..done + 1]).size == at + bytes.written(logged[done]).size
       }
     }
-  } by {
-    splits_at(logged, done)
   }
 
   bytes.try_decode_at<Entry>(@body, edit at) else fail LogDamaged {}

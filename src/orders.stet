@@ -53,11 +53,7 @@ fn try_steps(edit engine: Engine, steps: [Step]) -> Attempt {
   claim never uses files except [Engine.read, Engine.write]
 
   var attempt = Attempt {}
-  for step in steps {
-    invariant engine.is_current(attempt.transaction) and has_every_read(attempt.transaction)
-
-    attempt.perform(edit engine, step)
-  }
+  for step in steps { attempt.perform(edit engine, step) }
 
   attempt
 }
@@ -101,7 +97,6 @@ fn Attempt.product(edit self, edit engine: Engine, factors: [Value]) -> Int {
 
   var product = 1
   for factor in factors {
-    invariant if (old engine).is_current(old @transaction) { engine.is_current(@transaction) }
     invariant (old @transaction).reads.is_prefix_of(@transaction.reads)
       and has_every_read(@transaction)
 

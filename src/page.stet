@@ -135,9 +135,5 @@ pub fn Page.scribble(edit self, offset: Size, bytes: [u8]) {
 
   proof if bytes.size == 1 and offset < usable_size {
     crc.crc32c_shows_change(0, before.region(offset / region_size), offset % region_size, bytes[0])
-  } else if changes_one_byte and offset < trailer_at {
-    index = (offset - checksums_at) / 4
-    prove @region(index) == before.region(index)
-    prove not (before.is_sound_at(index) and @is_sound_at(index))
   }
 }

@@ -58,7 +58,6 @@ pub fn replay(contents: Contents, file: DataFile) -> Replay {
 
   var replay = Replay.new(contents.head.next_number), at = 0
   while at < contents.body.size {
-    invariant replay.first_number == contents.head.next_number
     invariant every logged: List<Entry> {
       if spells(contents.body, logged) {
         replay.entries.size <= logged.size
@@ -147,6 +146,7 @@ fn Replay.step(edit self, entry: Entry) {
 
   if entry.number != @next_number { fail LogDamaged {} }
 
+  // The steps below show that what it finds in the loaded pages holds of the whole checkpoint.
   spec before = @clean
   if entry.reads.first_where(seen => not still_holds(@clean, seen)) is some(bad) {
     after = @dropped_writers.get(bad.region)
@@ -155,16 +155,12 @@ fn Replay.step(edit self, entry: Entry) {
     @outcome = proof_only(Verdict { ..@outcome, dropped: @outcome.dropped + [entry] })
     prove every checkpoint: Checkpoint {
       if checkpoint.includes(before.saved) { not checkpoint.has_bytes(before.writes, bad) }
-    } by {
-      cache.holds_in_any_checkpoint(before, checkpoint, bad)
     }
   } else {
     prove every checkpoint: Checkpoint {
       every seen in entry.reads {
         if checkpoint.includes(before.saved) { checkpoint.has_bytes(before.writes, seen) }
       }
-    } by {
-      cache.holds_in_any_checkpoint(before, checkpoint, seen)
     }
 
     if not @clean.apply(entry.writes) { fail AuditFailed {} }

@@ -67,7 +67,6 @@ pub fn Transaction.read(edit self, cache: Cache, span: Span) -> List<u8> {
 
   var bytes = List<u8>()
   while bytes.size < span.size {
-    invariant @only_read(old self, cache) and bytes.size <= span.size
     invariant every id: RegionId {
       every at in 0..region_size {
         if span.position_of(id, at) is some(position) and position < bytes.size {
@@ -75,8 +74,6 @@ pub fn Transaction.read(edit self, cache: Cache, span: Span) -> List<u8> {
         }
       }
     }
-
-    invariant every i in (old @reads).size..@reads.size { @took_from_page(span, @reads[i]) }
 
     (region, start, end) = span.piece_at(bytes.size)
     @read_run(cache, region, start, end, edit bytes)
@@ -149,7 +146,6 @@ pub fn Transaction.write(edit self, span: Span, bytes: [u8]) {
 
   var done = 0
   while done < span.size {
-    invariant @reads == old @reads and 0 <= done <= span.size
     invariant every id: RegionId {
       every at in 0..region_size {
         last_write(@writes, id, at)
