@@ -32,6 +32,8 @@
 - Damage to a checksum is reported as its region, and to a page's trailer as `suspect PAGE:4080-4095`.
   Either sets off a repair, but neither drops an order, since no order can read those bytes.
 - An order that only reads is logged too, and is dropped if it was shown bad bytes.
+- A dropped order's line names the first region where it read a wrong byte. If dropped orders of the
+  same repair had written to that region it names the latest, even if the byte itself was a stray one.
 - An order is refused if a `need` fails, a result overflows or it names a page that isn't there. It
   isn't logged, so it's never listed, even if bad bytes were why it was refused.
 - A reentered order runs on today's pages under a new number. If it's refused, it stays listed.
@@ -43,5 +45,5 @@
   put back), is reported when it's read, and `dump` reads them all.
 - Some damage can't be told from a normal history, and isn't reported: a log that's damaged or cut
   short at its end after a crash, whose last batches are discarded, and an older copy of the log
-  whose pages are still those in the data file.
+  whose pages are still those in the data file (as when both files are put back together).
 - A store from before the log described the data file is taken as it's found, once, when it's opened.
