@@ -54,6 +54,14 @@ test "damage is refused, unless it could be a torn last batch" {
   }
 }
 
+test "a last batch that a power cut left as zeros is discarded" {
+  // In each generation there's an offset where the checksum of a header of zeros is 0.
+  expect frames.wrap([], 82_739, 22_595) == List.filled(frames.header_size, u8(0))
+
+  replace(".", Head { generation: 82_739 }, Map())
+  expect entries_in(io.read("./pages.log") + List.filled(30_000, u8(0))) == []
+}
+
 test "a checkpoint's pages read back, and a damaged page leaves the old log in place" {
   head = Head { generation: 9, saved_pages: [5] }
   var pages = Map.of_pairs([(u32(5), Page.blank(5))])

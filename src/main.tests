@@ -5,6 +5,7 @@ import server/scenarios {
   CommandResult, check_all_or_nothing, check_concurrent, power_loss, read_file_bytes, run_command,
   write_file,
 }
+import ./frames
 
 // Runs a test's commands on a machine that has a store of four pages in the folder db.
 fn with_store(scene: fn()) {
@@ -315,6 +316,34 @@ test "a damaged log is reported, and left as it is" with scenarios {
     damaged = contents("db/pages.log")
     expect run("order a: 0:0 = 1") == failure("the log is damaged")
     expect contents("db/pages.log") == damaged
+  })
+}
+
+test "an order whose bytes look like a frame of the log can be torn like any other" with scenarios {
+  with_store(() => {
+    // A rehearsal on another store shows where the bytes will lie, and what a frame there needs.
+    _ = run_command("create twin --pages 4")
+    _ = run_command("run twin", input: "order a: 0:0 = 5")
+    _ = run_command("run twin", input: "order b: write 2:0 {"ab".repeat(17)}; 3:0 = 1\ncrash")
+    rehearsed = contents("twin/pages.log")
+    offset = rehearsed.find_bytes([u8(0xab); 17]) else panic("the write is logged")
+    forged = frames.wrap("x", log.parse(rehearsed).head.generation, offset)
+
+    _ = run("order a: 0:0 = 5")
+    _ = run("order b: write 2:0 {codec.hex(forged)}; 3:0 = 1\ncrash")
+    write_file("db/pages.log", contents("db/pages.log")[..offset + forged.size])
+    expect run_command("dump db") == printed("0:0 = 5")
+  })
+}
+
+// After a power cut, some file systems show what a deleted file had in a block that wasn't written.
+test "the orders of a deleted store aren't replayed from a block that it left" with scenarios {
+  with_store(() => {
+    _ = run_command("create deleted --pages 4")
+    _ = run_command("run deleted", input: "order theirs: 0:0 = 5\ncrash")
+    bare = contents("db/pages.log")
+    write_file("db/pages.log", concat([bare, contents("deleted/pages.log")[bare.size..]]))
+    expect run_command("dump db") == CommandResult {}
   })
 }
 
