@@ -1,4 +1,5 @@
 import system { FakeDisk }
+import ./frames
 import ./helpers { span }
 
 with Fs, Disk, FileInfo, FileControl = FakeDisk.new()
@@ -179,6 +180,53 @@ test "a repair doesn't take damage to the log's last batch for a torn write" {
   saved[saved.size - 1] ^= 1
 
   expect engine.audit() fails log.LogDamaged {}
+}
+
+// Returns the log of a new store that has had `checkpoints`, and then has committed one order.
+fn log_after(folder: Path, checkpoints: Int) -> List<u8> {
+  store.create(folder, 4)
+  var engine = open(folder)
+  for _ in 0..checkpoints {
+    _ = engine.put([0], 6)
+    engine.checkpoint()
+  }
+
+  _ = engine.put([0], 7)
+  engine.sync()
+  io.read(log.path_in(folder))
+}
+
+// What a write that was interrupted leaves. The disk may have lost its start and kept its end.
+data Tear { lost: u8, kept: u8, shows: Leftover }
+
+// An empty frame has just 4 bytes that aren't zeros, so a long batch can have one by chance.
+type Leftover = zeros | empty_frame | frame_of_another_store
+
+test "whatever is in a torn batch or shows through it, the store opens with just the earlier ones" (
+  padding: u8,
+  tear: Tear,
+) {
+  checkpoints = each(0, 1)
+  foreign = log.parse(log_after("twin", checkpoints)).head.generation
+  whole = log_after("db", checkpoints)
+  own = log.parse(whole).head.generation
+
+  // The batch holds a frame that someone made from a store with the same history.
+  forged = frames.wrap("forged", foreign, whole.size + frames.header_size + padding)
+  payload = concat([List.filled(padding, u8(1)), forged, List.filled(500, u8(1))])
+  var torn = frames.wrap(payload, own, whole.size)
+  torn.truncate(Int(tear.lost) + tear.kept)
+
+  var leftover = List.filled(padding % 4, u8(0))
+  leftover.extend(match tear.shows {
+    :zeros => List<u8>()
+    :empty_frame => frames.wrap([], own, whole.size + leftover.size)
+    :frame_of_another_store => frames.wrap("theirs", foreign, whole.size + leftover.size)
+  })
+
+  for at in 0..tear.lost { torn[at] = leftover.get(at) else 0 }
+  io.save("db/pages.log", whole + torn)
+  expect saved_bytes() == [7, 0, 0, 0]
 }
 
 test "a log that skips or repeats a transaction is refused, and nothing is saved" {

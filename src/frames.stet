@@ -38,6 +38,18 @@ pub fn payload_at(log: [u8], generation: u64, offset: Size) -> [u8]? {
 // A frame is synced before the next is written. So if a bad frame has a good one after it, a crash
 // can't be the cause.
 pub fn has_frame_after(log: [u8], generation: u64, offset: Size) -> Bool {
+  // A kill or a full disk leaves the start of a frame. That's never damage, whatever it holds.
+  claim every payload: List<u8> {
+    if wrap(payload, generation, offset) returns frame
+        and offset <= log.size
+        and log[offset..].is_prefix_of(frame) {
+      not result
+    }
+  }
+
+  // Nor are the zeros that a power cut can leave in its place.
+  claim if every at in offset..log.size { log[at] == 0 } { not result }
+
   any later in offset + 1..log.size { payload_at(log, generation, later) is not none }
 }
 
