@@ -6,7 +6,7 @@ import ./log { Dropped, Head }
 // The pages go to the log first. Once that's replaced the checkpoint has happened, and if the copy
 // to the data file is interrupted, the recovery makes it again. Returns the new log's writer.
 pub fn save(
-  replaced: log.Writer,
+  folder: Path,
   edit file: DataFile,
   cache: Cache,
   next_number: Size,
@@ -34,16 +34,16 @@ pub fn save(
 
   dirty = cache.dirty.keys().sorted()
   file.record(dirty, cache.pages)
-  var head = Head { generation: replaced.generation, next_number, dropped, manifest: file.manifest }
+  var head = Head { next_number, dropped, manifest: file.manifest }
   if not dirty.is_empty() {
-    head.generation += 1
+    head.generation = log.new_generation()
     head.saved_pages = dirty
-    log.replace(replaced.folder, head, cache.pages)
+    log.replace(folder, head, cache.pages)
     file.save(dirty, cache.pages)
   }
 
-  head.generation += 1
+  head.generation = log.new_generation()
   head.saved_pages = []
-  log.replace(replaced.folder, head, cache.pages)
-  log.open(replaced.folder, head.generation)
+  log.replace(folder, head, cache.pages)
+  log.open(folder, head.generation)
 }

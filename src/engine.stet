@@ -132,7 +132,7 @@ fn Engine.rebuild(edit self, contents: log.Contents, suspects: [Suspect]) {
 
   if not clean.audit().is_empty() { fail AuditFailed {} }
   if not contents.is_bare or contents.head.manifest is none {
-    @writer = checkpoint.save(@writer, edit @file, clean, next_number, listed)
+    @writer = checkpoint.save(@folder, edit @file, clean, next_number, listed)
   }
 
   clean.mark_saved()
@@ -304,7 +304,7 @@ fn Engine.save(edit self) {
       and every order: Dropped { listed.has(order) == (old @dropped).values().has(order) }
   }
 
-  @writer = checkpoint.save(@writer, edit @file, @cache, @next_number, @dropped_orders())
+  @writer = checkpoint.save(@folder, edit @file, @cache, @next_number, @dropped_orders())
   @cache.mark_saved()
   @checkpoint_number = @next_number
 }

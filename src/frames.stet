@@ -1,8 +1,8 @@
 // Splits a log into checksummed frames, and tells a torn last frame from damage.
 //
 // A frame is its payload's size (8 bytes), the payload's CRC (4), the header's CRC (4) and the
-// payload. The header's CRC also covers the frame's offset and the log's generation, so that bytes
-// which an older log left on the disk don't pass for a frame.
+// payload. The header's CRC also covers the frame's offset and the log's generation, so that
+// neither an order's bytes nor those which another log left on the disk pass for a frame.
 import crc
 
 pub const header_size = 16
@@ -23,11 +23,16 @@ pub fn wrap(payload: [u8], generation: u64, offset: Size) -> List<u8> {
   frame
 }
 
-// Returns the payload of the frame at `offset`, or none if there isn't a whole one.
-pub fn payload_at(log: [u8], generation: u64, offset: Size) -> [u8]? {
+fn header_at(log: [u8], generation: u64, offset: Size) -> [u8]? {
   header = try log.slice(offset, offset + header_size)
   if header.load_le32(12) != header_checksum(header[..12], generation, offset) { return none }
 
+  header
+}
+
+// Returns the payload of the frame at `offset`, or none if there isn't a whole one.
+pub fn payload_at(log: [u8], generation: u64, offset: Size) -> [u8]? {
+  header = try header_at(log, generation, offset)
   rest = log[offset + header_size..]
   payload = try rest.slice(0, try Int.of(header.load_le64(0)))
   if crc.crc32c(0, payload) != header.load_le32(8) { return none }
@@ -50,7 +55,16 @@ pub fn has_frame_after(log: [u8], generation: u64, offset: Size) -> Bool {
   // Nor are the zeros that a power cut can leave in its place.
   claim if every at in offset..log.size { log[at] == 0 } { not result }
 
-  any later in offset + 1..log.size { payload_at(log, generation, later) is not none }
+  // A good header says which bytes are the frame's own.
+  if header_at(log, generation, offset) is some(header)
+      and header.load_le64(0) >= u64(log.size - offset - header_size) {
+    return false
+  }
+
+  // No batch is empty, and zeros can pass for a frame that is.
+  any later in offset + 1..log.size {
+    payload_at(log, generation, later) is some(payload) and not payload.is_empty()
+  }
 }
 
 // A frame that's in its place reads back, whatever is around it.

@@ -11,7 +11,7 @@ import ./manifest { Manifest }
 import ./page { Page, PageNumber }
 
 pub data Head {
-  generation: u64 = 1,                 // counts the times that the log has been replaced
+  generation: u64 = 1,                 // tells this log's frames from any other's
   next_number: Size = 1,               // the number of the first transaction after the checkpoint
   saved_pages: List<PageNumber> = [],  // the pages whose frames follow
   dropped: List<Dropped> = [],         // the orders that need reentering, oldest first
@@ -35,6 +35,9 @@ pub Head is Bytes { is_saved = true }
 pub Entry is Bytes { is_saved = true }
 
 pub fn path_in(folder: Path) -> Path { "{folder}/pages.log" }
+
+// It's random, so that no other log has had it, and no order can know it.
+pub fn new_generation() -> u64 { Random.bytes(8).load_le64(0) }
 
 // The head has the generation, so its own frame can't depend on it.
 const head_generation: u64 = 0
@@ -151,9 +154,9 @@ pub fn replace(folder: Path, head: Head, pages: Map<PageNumber, Page>) {
 // Adds entries to a log that's bare. One with anything else in it has to be replaced first, since
 // an earlier process may have left bytes there that read back but never reached the disk.
 pub type Writer {
-  pub readonly folder: Path,
+  folder: Path,
   file: io.File,
-  pub readonly generation: u64,
+  generation: u64,
   bare_size: Size,
   synced_size: Size,
   batch: List<u8> = [],

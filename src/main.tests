@@ -234,7 +234,7 @@ test "a scribble that's undone before an audit leaves no suspect, so nothing is 
   })
 }
 
-// The log is left out of comparisons, since it counts how often it has been replaced.
+// The log is left out of comparisons, since each one has a random generation.
 fn check_survives_faults(command: Str, input: Str = "") {
   check_all_or_nothing(command, input: input, reads: ["dump db", "dropped db"], ignored_files: [
     "db/pages.log",

@@ -30,7 +30,8 @@ pub fn create(folder: Path, page_count: PageCount) {
   if io.exists(data_file.path_in(folder)) { fail StoreError.exists }
 
   // The data file comes last, since the store exists as soon as that does.
-  log.replace(folder, log.Head { manifest: Manifest { page_count } }, Map())
+  head = log.Head { generation: log.new_generation(), manifest: Manifest { page_count } }
+  log.replace(folder, head, Map())
   data_file.create(folder, page_count)
 }
 
