@@ -182,6 +182,22 @@ test "a repair doesn't take damage to the log's last batch for a torn write" {
   expect engine.audit() fails log.LogDamaged {}
 }
 
+test "damage that runs from an earlier batch to the log's end isn't taken for a torn write" {
+  var engine = new_store()
+  _ = engine.put([0], 7)
+  engine.sync()
+  first_end = io.read("db/pages.log").size
+  _ = engine.put([1], 8)
+  engine.sync()
+  _ = take engine
+
+  whole = io.read("db/pages.log")
+  damaged = concat([whole[..first_end - 1], List.filled(whole.size - first_end + 1, u8(0xee))])
+  io.save("db/pages.log", damaged)
+  expect open("db") fails log.LogDamaged {}
+  expect io.read("db/pages.log") == damaged
+}
+
 // Returns the log of a new store that has had `checkpoints`, and then has committed one order.
 fn log_after(folder: Path, checkpoints: Int) -> List<u8> {
   store.create(folder, 4)
