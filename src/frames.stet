@@ -55,6 +55,17 @@ pub fn has_frame_after(log: [u8], generation: u64, offset: Size) -> Bool {
   // Nor are the zeros that a power cut can leave in its place.
   claim if every at in offset..log.size { log[at] == 0 } { not result }
 
+  // A frame that had anything written after it was synced, so it's never given up as torn while its
+  // header is there to show that.
+  claim every payload: List<u8> {
+    if wrap(payload, generation, offset) returns frame
+        and not payload.is_empty()
+        and appears_at(log, frame[..header_size], offset)
+        and offset + frame.size < log.size {
+      result
+    }
+  }
+
   // A good header says which bytes are the frame's own.
   if header_at(log, generation, offset) is some(header)
       and header.load_le64(0) >= u64(log.size - offset - header_size) {
