@@ -43,7 +43,8 @@
 - Damage to the files is reported, and isn't repaired. Every command reports a data file of the wrong
   size. A page that's damaged, or isn't the one last saved (as when an older copy of either file is
   put back), is reported when it's read, and `dump` reads them all.
-- Some damage can't be told from a normal history, and isn't reported: a log that's damaged or cut
-  short at its end after a crash, whose last batches are discarded, and an older copy of the log
-  whose pages are still those in the data file (as when both files are put back together).
+- Some damage can't be told from a normal history, and isn't reported: after a crash, a log
+  that's damaged in its last batch, is cut short, or is ruined from a batch's header to its end, whose
+  last batches are discarded, and an older copy of the log whose pages are still those in the data
+  file (as when both files are put back together).
 - A store from before the log described the data file is taken as it's found, once, when it's opened.

@@ -40,8 +40,8 @@ pub fn payload_at(log: [u8], generation: u64, offset: Size) -> [u8]? {
   payload
 }
 
-// A frame is synced before the next is written. So if a bad frame has a good one after it, a crash
-// can't be the cause.
+// Returns whether another frame was begun after the one at `offset`. A frame is synced before the
+// next is written, so if it's bad then a crash can't be the cause.
 pub fn has_frame_after(log: [u8], generation: u64, offset: Size) -> Bool {
   // A kill or a full disk leaves the start of a frame. That's never damage, whatever it holds.
   claim every payload: List<u8> {
@@ -66,13 +66,11 @@ pub fn has_frame_after(log: [u8], generation: u64, offset: Size) -> Bool {
     }
   }
 
-  // A good header says which bytes are the frame's own.
-  if header_at(log, generation, offset) is some(header)
-      and header.load_le64(0) >= u64(log.size - offset - header_size) {
-    return false
+  // A good header says where the frame ends. No batch is empty, and zeros can pass for one that is.
+  if header_at(log, generation, offset) is some(header) and header.load_le64(0) > 0 {
+    return header.load_le64(0) < u64(log.size - offset - header_size)
   }
 
-  // No batch is empty, and zeros can pass for a frame that is.
   any later in offset + 1..log.size {
     payload_at(log, generation, later) is some(payload) and not payload.is_empty()
   }
