@@ -2,8 +2,8 @@
 import codec
 import sim
 import server/scenarios {
-  CommandResult, check_all_or_nothing, check_concurrent, power_loss, read_file_bytes, run_command,
-  write_file,
+  CommandResult, check_all_or_nothing, check_concurrent, power_loss, read_file_bytes, remove_file,
+  run_command, write_file,
 }
 import ./frames
 
@@ -38,6 +38,20 @@ test "a new store is empty, and isn't made twice" with scenarios {
     expect run_command("create db") == failure("that folder already has a store")
     expect run_command("dump elsewhere") == failure("there's no store in that folder")
     expect run_command("create other --pages 0").exit_code == 2
+  })
+}
+
+test "a store whose data file is away isn't made again over its log" with scenarios {
+  with_store(() => {
+    _ = run("{shop}crash")
+    away = contents("db/pages.db")
+    remove_file("db/pages.db")
+    expect run_command("create db") == failure("that folder already has a store")
+    expect run_command("dump db") == failure("\"db/pages.db\": no such file or folder")
+
+    write_file("db/pages.db", away)
+    expect run_command("dump db").stdout == shop_pages
+    expect run_command("dropped db") == printed(shop_drops)
   })
 }
 
