@@ -1,6 +1,6 @@
 // A plain model of the store, on arrays of bytes, which says what a script has to print and leave
 // behind. It calls none of the program's code, and a repair runs the orders again from their steps.
-import server/scenarios { run_command }
+import server/scenarios { read_file_bytes, remove_file, run_command, write_file }
 import ./main
 
 // The model has the first two regions of each of three pages.
@@ -356,19 +356,43 @@ pub fn Event.lines(self) -> List<Line> {
 
 type Events = List<Event> where it.size <= 24
 
+// Makes a store, and runs the events on it and on the model, which this returns.
+fn check_history(events: Events, cache_limit: Int, ends_in_crash: Bool) -> Model {
+  expect run_command("create db --pages 3").exit_code == 0
+  var model = Model.new(cache_limit)
+  for event in events {
+    for line in event.lines() { model.perform(line) }
+    if event is :restart(crashes) { check_run(edit model, crashes) }
+  }
+
+  check_run(edit model, ends_in_crash)
+  model
+}
+
 test "just the influenced orders are dropped, and each line prints what the model does" (
   events: Events,
   cache_limit: Small,
 ) with scenarios {
   scenarios.run(main.main, autostart: false, () => {
-    expect run_command("create db --pages 3").exit_code == 0
-    var model = Model.new(cache_limit)
-    for event in events {
-      for line in event.lines() { model.perform(line) }
-      if event is :restart(crashes) { check_run(edit model, crashes) }
+    model = check_history(events, cache_limit, ends_in_crash: false)
+    expect store_state() == model.state()
+  })
+}
+
+test "no command harms a store while one of its files is away" (events: Events, ends_in_crash: Bool)
+    with scenarios {
+  scenarios.run(main.main, autostart: false, () => {
+    model = check_history(events, 3, ends_in_crash)
+    path = each("db/pages.db", "db/pages.log")
+    away = read_file_bytes(path) else panic("a store has both files")
+    remove_file(path)
+    for command in ["dump db", "dropped db", "run db"] {
+      expect run_command(command).exit_code == 1
     }
 
-    check_run(edit model, crashes: false)
+    _ = run_command("create db --pages 3")
+
+    write_file(path, away)
     expect store_state() == model.state()
   })
 }
