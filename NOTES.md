@@ -23,6 +23,8 @@
 
 ## Other rules
 - A store has one process at a time. Another fails at once with "the store is in use".
+- `create` refuses a folder that has a pages.db, or a pages.log other than one that has never had
+  an order, as an interrupted `create` leaves.
 - A store keeps the number of pages that it was created with.
 - Every command first recovers a store that wasn't stopped cleanly, which may drop orders.
 - A checkpoint also happens between lines when the log passes 64 MiB, or more pages are in memory

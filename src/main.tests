@@ -55,6 +55,14 @@ test "a store whose data file is away isn't made again over its log" with scenar
   })
 }
 
+test "a file that only has the log's name isn't written over" with scenarios {
+  scenarios.run(main, autostart: false, () => {
+    write_file("db/pages.log", "someone else's")
+    expect run_command("create db") == failure("that folder already has a store")
+    expect contents("db/pages.log") == "someone else's".bytes
+  })
+}
+
 test "damage to the data file is reported" with scenarios {
   with_store(() => {
     flip_bit("db/pages.db", 2 * 4096 + 100)

@@ -24,10 +24,23 @@ fn lock_folder(folder: Path) -> io.Lock {
   }
 }
 
+// A store whose data file has gone is still a store, since its log may have the only copy of some
+// orders. But a `create` that was interrupted leaves a log too, which has none.
+fn has_store(folder: Path) -> Bool {
+  if io.exists(data_file.path_in(folder)) { return true }
+
+  found = io.read(log.path_in(folder)) catch io.Error { reason: :missing | :not_folder, .. } {
+    return false
+  }
+
+  contents = log.parse(found) catch log.LogDamaged {} { return true }
+  not contents.is_bare or contents.head.next_number > 1
+}
+
 pub fn create(folder: Path, page_count: PageCount) {
   io.make_folders(folder)
   _lock = lock_folder(folder)
-  if io.exists(data_file.path_in(folder)) { fail StoreError.exists }
+  if has_store(folder) { fail StoreError.exists }
 
   // The data file comes last, since the store exists as soon as that does.
   head = log.Head { generation: log.new_generation(), manifest: Manifest { page_count } }
@@ -37,7 +50,7 @@ pub fn create(folder: Path, page_count: PageCount) {
 
 // Keeps other processes out until the result is dropped, and clears away what a killed one left.
 pub fn lock(folder: Path) -> io.Lock {
-  if not io.exists(data_file.path_in(folder)) { fail StoreError.missing }
+  if not has_store(folder) { fail StoreError.missing }
   held = lock_folder(folder)
   _ = file_changes.remove_temps(folder)
 
