@@ -70,6 +70,12 @@ pub spec fn Engine.is_current(self, transaction: Transaction) -> Bool {
 
 // Opens a store, and recovers it if its last process didn't stop cleanly.
 pub fn open(folder: Path, limits: Limits = Limits {}) -> Engine {
+  // The log that it finds is always replayed.
+  claim if succeeds { Engine.rebuild returned _ }
+  claim before Engine.rebuild(_, contents, _) {
+    last log.parse returned parsed and identical(contents, parsed)
+  }
+
   lock = store.lock(folder)
   log_path = log.path_in(folder)
   contents = log.parse(io.read(log_path))
@@ -91,7 +97,11 @@ fn Engine.rebuild(edit self, contents: log.Contents, suspects: [Suspect]) {
 
   // The engine goes on from just what the replay of this log made.
   claim before repair.replay(replayed, _) {
-    identical(replayed, contents) and (contents.pages.is_empty() or DataFile.save returned _)
+    identical(replayed, contents)
+      and (contents.pages.is_empty()
+        or any DataFile.save(_, numbers, pages) returned _ {
+          numbers == contents.head.saved_pages and identical(pages, contents.pages)
+        })
   }
 
   claim if succeeds {
@@ -170,6 +180,7 @@ pub fn Engine.read(edit self, edit transaction: Transaction, span: Span) -> List
 
 pub fn Engine.write(edit self, edit transaction: Transaction, span: Span, bytes: [u8]) {
   claim transaction.reads == old transaction.reads
+  claim if succeeds { transaction.has_written(old transaction, span, bytes) }
   claim if (old self).is_current(old transaction) { @is_current(transaction) }
 
   @load(span.page)
@@ -269,6 +280,14 @@ pub fn Engine.audit(edit self) {
     every part: Suspect { not @cache.is_damaged_at(part) }
   }
 
+  // Damage is only ever cleared by a replay of the log, and without damage nothing changes.
+  spec is_damaged = any part: Suspect { (old @cache).is_damaged_at(part) }
+  claim if not is_damaged { succeeds and identical(self, old self) }
+  claim if is_damaged and succeeds { Engine.rebuild returned _ }
+  claim before Engine.rebuild(_, contents, _) {
+    last log.Writer.read_back returned found and identical(contents, found)
+  }
+
   // If the log's batches read back as they were written, the replay is of all that was committed.
   claim every repair.replay(contents, _) returned replay {
     if contents.body == (old @writer).body() { replay.entries == old @writer.entries }
@@ -287,6 +306,10 @@ pub fn Engine.audit(edit self) {
 
 pub fn Engine.checkpoint(edit self) {
   claim if succeeds { @writer.entries.is_empty() }
+  claim if succeeds and not (old @writer.entries).is_empty() {
+    Engine.save returned _ or Engine.rebuild returned _
+  }
+
   claim before Engine.save(_) { Engine.audit returned _ }
 
   @audit()

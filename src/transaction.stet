@@ -130,19 +130,23 @@ fn next_written(draft: Draft, start: Size, end: Size) -> Size {
   end
 }
 
-pub fn Transaction.write(edit self, span: Span, bytes: [u8]) {
-  require bytes.size == span.size
-  claim @reads == old @reads
-  claim every id: RegionId {
+// Whether its writes leave these bytes in the span, and what they did before everywhere else.
+pub spec fn Transaction.has_written(self, before: Transaction, span: Span, bytes: [u8]) -> Bool {
+  bytes.size == span.size and every id: RegionId {
     every at in 0..region_size {
       last_write(@writes, id, at)
         == if span.position_of(id, at) is some(position) {
           some(bytes[position])
         } else {
-          last_write(old @writes, id, at)
+          last_write(before.writes, id, at)
         }
     }
   }
+}
+
+pub fn Transaction.write(edit self, span: Span, bytes: [u8]) {
+  require bytes.size == span.size
+  claim @reads == old @reads and @has_written(old self, span, bytes)
 
   var done = 0
   while done < span.size {
