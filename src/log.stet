@@ -136,7 +136,8 @@ pub proof fn splits_at(entries: [Entry], done: Int) {
 
 // Replaces the log with a checkpoint, all or nothing. `pages` has those that the head names.
 pub fn replace(folder: Path, head: Head, pages: Map<PageNumber, Page>) {
-  claim before io.save_with(path, _, _) { path == path_in(folder) }
+  claim before io.save_with(path, durable, _) { path == path_in(folder) and durable }
+  claim if succeeds { io.save_with returned _ }
 
   io.save_with(path_in(folder), add => {
     first = frames.wrap(bytes.encode(head), head_generation, 0)
@@ -194,10 +195,14 @@ pub fn Writer.sync(edit self) {
 
   // The batch is written after the last one, and then synced.
   claim if succeeds and not (old @batch).is_empty() {
-    any frames.wrap(payload, _, _) returned frame {
-      payload == old @batch and any io.File.write_at(_, at, data) returned _ {
-        at == old @synced_size and data == frame
-      }
+    any frames.wrap(payload, generation, offset) returned frame {
+      payload == old @batch
+        and generation == old @generation
+        and offset == old @synced_size
+        and @synced_size == offset + frame.size
+        and any io.File.write_at(_, at, data) returned _ {
+          at == old @synced_size and data == frame
+        }
     }
   }
 
