@@ -184,6 +184,16 @@ test "a scribble on a checksum or a page's trailer is repaired, and drops nothin
   })
 }
 
+test "a stray copy of an older page is found, though it brings checksums that match"
+    with scenarios {
+  with_store(() => {
+    older = codec.hex(contents("db/pages.db")[..4096])
+    expect run("order a: 0:0 = 5\nscribble 0:0 {older}")
+      == printed("committed 1 a\nsuspect 0:0-63\nrepaired: 1 replayed, 0 dropped")
+    expect run_command("dump db") == printed("0:0 = 5")
+  })
+}
+
 test "a refused order changes nothing" with scenarios {
   with_store(() => {
     script = """
