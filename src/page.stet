@@ -130,6 +130,13 @@ pub fn Page.scribble(edit self, offset: Size, bytes: [u8]) {
     if changes_one_byte and passes_audit(old @image, number) { not passes_audit(@image, number) }
   }
 
+  // Whatever else it overwrites, it can only slip by with bytes that have the same CRC-32C.
+  claim every index: RegionIndex {
+    if (old self).is_sound_at(index) and @is_sound_at(index) {
+      crc.crc32c(0, @region(index)) == crc.crc32c(0, (old self).region(index))
+    }
+  }
+
   spec before = self
   @image[offset..offset + bytes.size].copy_from(bytes)
 

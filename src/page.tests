@@ -35,6 +35,48 @@ test "a scribble across a boundary fails both regions, and a write elsewhere hid
   expect failing_regions(page) == [1, 2]
 }
 
+// A piece of another good page, which is copied to the same place in this one.
+type StrayCopy = region(RegionIndex) | checksum(RegionIndex) | all_regions | all_checksums | whole
+
+fn page_after(writes: [(RegionIndex, u8)]) -> Page {
+  var page = Page.blank(7)
+  for (index, value) in writes { page.write(index, 0, [value]) }
+  page
+}
+
+test "stray copies from a good page fail just the regions that they change, and aren't saved" (
+  ours: List<(RegionIndex, u8)>,
+  theirs: List<(RegionIndex, u8)>,
+  copies: List<StrayCopy>,
+) {
+  (proper, other) = (page_after(ours), page_after(theirs))
+  var page = copy proper
+  for piece in copies {
+    (at, size) = match piece {
+      :region(index) => (index * region_size, region_size)
+      :checksum(index) => (checksums_at + 4 * index, 4)
+      :all_regions => (0, usable_size)
+      :all_checksums => (checksums_at, trailer_at - checksums_at)
+      :whole => (0, image_size)
+    }
+
+    page.scribble(at, other.image[at..at + size])
+  }
+
+  for index in 0..regions_per_page {
+    at = checksums_at + 4 * index
+    is_intact = page.region(index) == proper.region(index)
+      and page.image[at..at + 4] == proper.image[at..at + 4]
+    expect page.is_sound_at(index) == is_intact
+  }
+
+  if page.image == proper.image {
+    expect page.audited_image(7) == proper.image[..]
+  } else {
+    expect page.audited_image(7) fails AuditFailed {}
+  }
+}
+
 test "an image is refused if it's short, zeroed, damaged or from another page" {
   image = Page.blank(3).image
   expect Page.from_image(image, 4) is none
