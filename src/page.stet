@@ -18,7 +18,11 @@ pub type PageNumber = u32
 pub type RegionIndex = Int where 0 <= it < regions_per_page
 pub type Image = List<u8> where it.size == image_size
 
-pub type Page { pub readonly image: Image }
+type Checksums = [u32; regions_per_page]
+
+// One stray write can replace a region and its checksum together, as a copy of an older page does.
+// So the checksums are also kept outside the image.
+pub type Page { pub readonly image: Image, checksums: Checksums }
 
 pub data AuditFailed {}
 
@@ -28,12 +32,18 @@ pub AuditFailed is Shown {
   }
 }
 
+fn checksum_in(image: [u8], index: RegionIndex) -> u32 {
+  require image.size == image_size
+
+  image.load_le32(checksums_at + 4 * index)
+}
+
 // Returns whether a region's bytes match its checksum.
 pub fn region_passes(image: [u8], index: RegionIndex) -> Bool {
   require image.size == image_size
 
   start = index * region_size
-  crc.crc32c(0, image[start..start + region_size]) == image.load_le32(checksums_at + 4 * index)
+  crc.crc32c(0, image[start..start + region_size]) == checksum_in(image, index)
 }
 
 fn trailer_passes(image: [u8], number: PageNumber) -> Bool {
@@ -42,7 +52,7 @@ fn trailer_passes(image: [u8], number: PageNumber) -> Bool {
   image.load_le32(trailer_at) == number and image[trailer_at + 4..] == mark.bytes
 }
 
-// Saving and loading both ask this, so that whatever is saved can be loaded.
+// Saving and loading both need this, so that whatever is saved can be loaded.
 pub fn passes_audit(image: [u8], number: PageNumber) -> Bool {
   image.size == image_size
     and trailer_passes(image, number)
@@ -57,25 +67,33 @@ pub fn Page.blank(number: PageNumber) -> Page {
   image.put_le32(number)
   image.extend(mark)
 
-  Page { image }
+  Page { image, checksums: [checksum; regions_per_page] }
 }
 
 // Returns none if the bytes are damaged, or are those of another page.
 pub fn Page.from_image(take image: List<u8>, number: PageNumber) -> Page? {
   claim (result is not none) == passes_audit(old image, number)
-  claim if result is some(loaded) { loaded.image == old image }
+  claim if result is some(loaded) { loaded.image == old image and loaded.is_sound() }
 
   if not passes_audit(image, number) { return none }
-  Page { image }
+
+  var checksums: Checksums = [0; regions_per_page]
+  for index in 0..regions_per_page {
+    invariant every done in 0..index { checksums[done] == checksum_in(image, done) }
+
+    checksums[index] = checksum_in(image, index)
+  }
+
+  Page { image, checksums }
 }
 
 // Returns the bytes to save. A stray write can come at any time, so even a page that has just
 // passed an audit gets another here.
 pub fn Page.audited_image(self, number: PageNumber) -> [u8] {
-  claim succeeds == passes_audit(@image, number)
+  claim succeeds == (passes_audit(@image, number) and @is_sound())
   claim if succeeds { result == @image }
 
-  if not passes_audit(@image, number) { fail AuditFailed {} }
+  if not (@has_trailer_of(number) and @is_sound()) { fail AuditFailed {} }
   @image
 }
 
@@ -83,7 +101,13 @@ pub fn Page.region(self, index: RegionIndex) -> [u8] {
   @image[index * region_size..(index + 1) * region_size]
 }
 
-pub fn Page.is_sound_at(self, index: RegionIndex) -> Bool { region_passes(@image, index) }
+pub fn Page.is_sound_at(self, index: RegionIndex) -> Bool {
+  region_passes(@image, index) and checksum_in(@image, index) == @checksums[index]
+}
+
+fn Page.is_sound(self) -> Bool {
+  every index in 0..regions_per_page { @is_sound_at(index) }
+}
 
 pub fn Page.has_trailer_of(self, number: PageNumber) -> Bool { trailer_passes(@image, number) }
 
@@ -110,6 +134,7 @@ pub fn Page.write(edit self, index: RegionIndex, start: Size, bytes: [u8]) {
   @image[at..at + bytes.size].copy_from(bytes)
   checksum = crc.crc32c(0, @region(index))
   @image.store_le32(checksums_at + 4 * index, checksum)
+  @checksums[index] = checksum
 }
 
 // Plays the bug: changes any of the page's bytes, and makes no new checksum.
