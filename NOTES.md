@@ -8,8 +8,18 @@
 - **Is a region suspect if the process died before it was audited?** It's taken to be. The scribble
   died with the process, but what it influenced is in the log, so the next start drops that too.
 - **What if a second scribble exactly undoes the first before an audit?** No checksum can see that,
-  so no region is suspect, and an order that read it in between survives. Catching it would take a
-  replay at every checkpoint. A replay that happens for another reason does drop that order.
+  so no region is suspect, and an order that read it in between survives, with its wrong result. But
+  a crash, or a repair for another reason, before the next checkpoint does drop that order. A replay
+  at every checkpoint would always drop it. That would add about half to the time of a bulk run, and
+  a checkpoint would fail on a damaged log that it now just replaces.
+- **Should an order that bad bytes got refused be listed?** It isn't, since it never committed and
+  its caller was told so. So a stock that's scribbled to 0 turns sales away with no record. The
+  alternative is to audit before each refusal, and run the order again if that finds damage.
+- **Should a recovery say when it discards the end of the log?** It doesn't, since that's normal after
+  a crash. But the damage that's listed last below looks the same, and loses reported orders with no
+  word. A warning is cheap, and telling the two apart would take a second sync for each batch.
+- **Should a last line with no newline be run?** It is. So if the script's writer dies in the middle
+  of `order pay: 1:0 -= 5; 2:0 += 5`, half of the order can commit. It could be a bad line instead.
 
 ## Rules that must always hold
 1. A page that fails its audit never reaches the data file.
@@ -37,7 +47,7 @@
 - A dropped order's line names the first region where it read a wrong byte. If dropped orders of the
   same repair had written to that region it names the latest, even if the byte itself was a stray one.
 - An order is refused if a `need` fails, a result overflows or it names a page that isn't there. It
-  isn't logged, so it's never listed, even if bad bytes were why it was refused.
+  isn't logged, so it's never listed.
 - A reentered order runs on today's pages under a new number. If it's refused, it stays listed.
   Reentering or dismissing a number that isn't listed prints `skipped`. A dismissal uses up a number.
 - A bad line ends the run, and the orders before it stand.
@@ -45,8 +55,8 @@
 - Damage to the files is reported, and isn't repaired. Every command reports a data file of the wrong
   size. A page that's damaged, or isn't the one last saved (as when an older copy of either file is
   put back), is reported when it's read, and `dump` reads them all.
+- A store from before the log described the data file is taken as it's found, once, when it's opened.
 - Some damage can't be told from a normal history, and isn't reported: after a crash, a log
   that's damaged in its last batch, is cut short, or is ruined from a batch's header to its end, whose
   last batches are discarded, and an older copy of the log whose pages are still those in the data
   file (as when both files are put back together).
-- A store from before the log described the data file is taken as it's found, once, when it's opened.
