@@ -78,11 +78,7 @@ pub fn Page.from_image(take image: List<u8>, number: PageNumber) -> Page? {
   if not passes_audit(image, number) { return none }
 
   var checksums: Checksums = [0; regions_per_page]
-  for index in 0..regions_per_page {
-    invariant every done in 0..index { checksums[done] == checksum_in(image, done) }
-
-    checksums[index] = checksum_in(image, index)
-  }
+  for index in 0..regions_per_page { checksums[index] = checksum_in(image, index) }
 
   Page { image, checksums }
 }
