@@ -51,7 +51,7 @@ fn check_under_faults(take model: Model, lines: [Line]) {
   expect store_state() == state
 }
 
-type Script = settling | dropped_again | spreading | write_to_damage
+type Script = settling | dropped_again | spreading | write_to_damage | false_refusal
 
 fn Script.lines(self) -> List<Line> {
   match self {
@@ -70,6 +70,11 @@ fn Script.lines(self) -> List<Line> {
       :scribble_trailer(:farther),
       order(:subtract(:far, 1)),
       :dismiss(0),
+    ]
+    :false_refusal => [
+      :scribble(:first),
+      order(:carry(:first, :far)),
+      :order(Order { first: :need_at_most(:far, 3), second: :subtract(:farther, 1) }),
     ]
   }
 }

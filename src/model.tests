@@ -32,6 +32,8 @@ pub type Step =
   | add(from: Place, to: Place)
   | subtract(Place, Small)
   | need(Place, Small)
+  | need_at_most(Place, Small)
+  | use_missing_page(writes: Bool)
 
 pub data Order { first: Step, second: Step? = none }
 
@@ -57,6 +59,8 @@ fn Order.text(self) -> Text {
     :add(from, to) => "{to.label()} += {from.label()}"
     :subtract(place, value) => "{place.label()} -= {value}"
     :need(place, least) => "need {place.label()} >= {least}"
+    :need_at_most(place, most) => "need {most} >= {place.label()}"
+    :use_missing_page(writes) => if writes { "3:0 = 1" } else { "show 3:0" }
   })
 
   "o: {steps.join("; ")}"
@@ -93,6 +97,8 @@ fn Trial.set(edit self, place: Place, result: Int?) {
   @memory.store_le64(place.at(), u64.wrap(value))
 }
 
+fn Trial.regions_read(self) -> List<Int> { @seen.map(((at, _)) => at / 64) }
+
 fn Order.run(self, memory: Memory) -> Trial {
   var trial = Trial { memory }
   for step in @steps() {
@@ -117,6 +123,11 @@ fn Order.run(self, memory: Memory) -> Trial {
         found = trial.get(place)
         if found < least { trial.refusal = "{found} is less than {least}" }
       }
+      :need_at_most(place, most) => {
+        found = trial.get(place)
+        if most < found { trial.refusal = "{most} is less than {found}" }
+      }
+      :use_missing_page(_) => trial.refusal = "there's no page 3"
     }
   }
 
@@ -139,6 +150,8 @@ pub type Model {
   loaded: Set<Int> = Set(),
   suspects: Set<Int> = Set(),
   bad_trailers: Set<Int> = Set(),
+  // The regions that committed orders have read since the last refusal or audit.
+  lately_read: Set<Int> = Set(),
   scribbles: Int = 0,
   listed: List<Listed> = [],
   ever_dropped: List<Int> = [],
@@ -215,6 +228,17 @@ fn Model.run_order(edit self, order: Order) -> Bool {
   trial = order.run(@memory)
   @loaded.add_all(trial.pages)
   if trial.refusal is some(reason) {
+    if @suspects.has_any(@lately_read) or @suspects.has_any(Set.of(trial.regions_read())) {
+      @audit()
+      return @run_order(order)
+    }
+
+    // Whichever regions were checked, no repair could have changed this answer.
+    var repaired = copy self
+    repaired.audit()
+    expect order.run(repaired.memory).refusal == trial.refusal
+
+    @lately_read.clear()
     @output.add("refused o: {reason}\n")
     return false
   }
@@ -232,10 +256,12 @@ fn Model.run_order(edit self, order: Order) -> Bool {
 fn Model.commit(edit self, order: Order?, trial: Trial) {
   @commits.push(Commit { number: @next_number, order, trial, suspects: @suspects })
   @memory = trial.memory
+  @lately_read.extend(trial.regions_read())
   @next_number += 1
 }
 
 fn Model.audit(edit self) {
+  @lately_read.clear()
   if @suspects.is_empty() and @bad_trailers.is_empty() { return }
   for page in 0..3 {
     for region in [2 * page, 2 * page + 1] {
@@ -300,6 +326,7 @@ pub fn Model.checkpoint(edit self) {
 pub fn Model.restart(edit self) {
   @script = ""
   @output = ""
+  @lately_read.clear()
   @repair(is_after_crash: true)
 }
 
@@ -330,12 +357,14 @@ pub fn check_run(edit model: Model, crashes: Bool) {
   model.restart()
 }
 
-// `misread` and `settle` make drops and reentries common, which single lines seldom would.
+// `misread`, `mislead` and `settle` make drops, doubtful refusals and reentries common, which
+// single lines seldom would.
 pub type Event =
   | line(Line)
   | order(Order)
   | spread(Place, Order, Order)
   | misread(Place, to: Place, next: Order)
+  | mislead(Place, to: Place, between: Line)
   | settle(reentered: Small, dismissed: Small)
   | restart(crashes: Bool)
 
@@ -348,6 +377,12 @@ pub fn Event.lines(self) -> List<Line> {
       :scribble(place),
       :order(Order { first: :add(place, to) }),
       :order(next),
+    ]
+    :mislead(place, to, between) => [
+      :scribble(place),
+      :order(Order { first: :carry(place, to) }),
+      between,
+      :order(Order { first: :need_at_most(to, 3) }),
     ]
     :settle(reentered, dismissed) => [:reenter(reentered), :audit, :dismiss(dismissed)]
     :restart(_) => []
