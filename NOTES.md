@@ -12,9 +12,6 @@
   a crash, or a repair for another reason, before the next checkpoint does drop that order. A replay
   at every checkpoint would always drop it. That would add about half to the time of a bulk run, and
   a checkpoint would fail on a damaged log that it now just replaces.
-- **Should an order that bad bytes got refused be listed?** It isn't, since it never committed and
-  its caller was told so. So a stock that's scribbled to 0 turns sales away with no record. The
-  alternative is to audit before each refusal, and run the order again if that finds damage.
 - **Should a recovery say when it discards the end of the log?** It doesn't, since that's normal after
   a crash. But the damage that's listed last below looks the same, and loses reported orders with no
   word. A warning is cheap, and telling the two apart would take a second sync for each batch.
@@ -30,6 +27,8 @@
 5. Every other order that was reported as committed survives, whole, even if the power fails or the
    repair itself is killed.
 6. A dropped order stays on the list until it's reentered or dismissed, and is never reentered twice.
+7. No order is refused because of stray bytes that an audit would find, whether it read them itself
+   or they reached it through other orders.
 
 ## Other rules
 - A store has one process at a time. Another fails at once with "the store is in use".
@@ -47,7 +46,9 @@
 - A dropped order's line names the first region where it read a wrong byte. If dropped orders of the
   same repair had written to that region it names the latest, even if the byte itself was a stray one.
 - An order is refused if a `need` fails, a result overflows or it names a page that isn't there. It
-  isn't logged, so it's never listed.
+  takes no number and isn't logged, so it's never listed.
+- The check before a refusal leaves out a page's trailer, and a region where the order only wrote or
+  read back its own bytes. But a repair that it sets off reports all the damage in memory.
 - A reentered order runs on today's pages under a new number. If it's refused, it stays listed.
   Reentering or dismissing a number that isn't listed prints `skipped`. A dismissal uses up a number.
 - A bad line ends the run, and the orders before it stand.

@@ -59,6 +59,9 @@ pub spec fn Cache.is_sound_at(self, id: RegionId) -> Bool {
   @pages.get(id.page) is some(held) and held.is_sound_at(id.index)
 }
 
+// Audits one region of a page that's loaded.
+pub fn Cache.passes_at(self, id: RegionId) -> Bool { @page(id.page).is_sound_at(id.index) }
+
 pub spec fn Cache.is_damaged_at(self, part: Suspect) -> Bool {
   @pages.get(part.page()) is some(held) and match part {
     :region(id) => not held.is_sound_at(id.index)
@@ -93,9 +96,7 @@ pub fn Cache.apply(edit self, writes: [Patch]) -> Bool {
     @is_damaged_at(:trailer(number)) == (old self).is_damaged_at(:trailer(number))
   }
 
-  if not writes.all(write => @page(write.region.page).is_sound_at(write.region.index)) {
-    return false
-  }
+  if not writes.all(write => @passes_at(write.region)) { return false }
 
   for done, write in writes {
     invariant every made in @writes + writes[..done] { @dirty.has(made.region.page) }

@@ -3,7 +3,7 @@
 // The data file changes only at a checkpoint, so it and the log can always rebuild the pages
 // without trusting anything that's in memory. After a failure, drop the Engine and open it again.
 import io
-import ./address { RegionId, Span, Suspect }
+import ./address { Patch, RegionId, Span, Suspect }
 import ./cache { Cache }
 import ./checkpoint
 import ./data_file { DataFile }
@@ -47,6 +47,11 @@ pub type Engine {
   // The orders that need reentering, by their numbers.
   pub readonly dropped: Map<Size, Dropped> = Map(),
   repairs: List<Repair> = [],
+  // The regions that committed transactions have read since the last audit or `confirm_reads`.
+  // Repeats stay in, since a Set would slow each commit, and the log's limit bounds them.
+  unchecked_reads: List<RegionId> = [],
+  // Only proofs have this: how many entries the log had been given then.
+  checked_entries: ProofOnly<Size> = proof_only(0),
 }
   // Since the checkpoint, the log has been given each write that the pages have had, in order.
   claim @cache.writes == writes_of(@writer.entries)
@@ -59,6 +64,19 @@ pub type Engine {
   }
 
   claim every number, order in @dropped { order.number == number }
+
+  // No logged read is left out of the next check, and nothing else is in it.
+  claim @checked_entries <= @writer.entries.size
+  claim every id: RegionId {
+    @unchecked_reads.has(id) == any i in @checked_entries..@writer.entries.size {
+      any seen in @writer.entries[i].reads { seen.region == id }
+    }
+  }
+
+// Whether each region that these reads came from passes its audit.
+pub spec fn Engine.is_sound_for(self, reads: [Patch]) -> Bool {
+  every seen in reads { @cache.is_sound_at(seen.region) }
+}
 
 // Whether nothing but a scribble has changed what the transaction read.
 pub spec fn Engine.is_current(self, transaction: Transaction) -> Bool {
@@ -216,6 +234,9 @@ pub fn Engine.commit(
       }
   }
 
+  // Its reads are left for the next check, along with those that were already waiting.
+  claim if succeeds and result is :committed(_) { @checked_entries == old @checked_entries }
+
   // It's only put off if it would write to a damaged region.
   claim if every write in transaction.writes { (old @cache).is_sound_at(write.region) } {
     succeeds and result is :committed(_)
@@ -237,6 +258,7 @@ pub fn Engine.commit(
     cache.holds_in_any_checkpoint(before, saved, seen)
   }
 
+  @unchecked_reads.append(transaction.reads.map(seen => seen.region))
   number = @next_number
   @writer.add(Entry {
     number,
@@ -250,6 +272,51 @@ pub fn Engine.commit(
   @next_number += 1
 
   :committed(number)
+}
+
+// Checks that no stray bytes have reached a transaction that won't be committed, since no later
+// repair will hear of it. If some may have, this repairs the store and returns false, and the
+// caller can then run it again.
+//
+// They could only come from a region that it read, or that a committed transaction did. Each of
+// those reads needs checking just once, since a later scribble can't have influenced it.
+pub fn Engine.confirm_reads(edit self, transaction: Transaction) -> Bool {
+  spec is_sound = (old self).is_sound_for(transaction.reads)
+    and every i in old @checked_entries..(old @writer.entries).size {
+      (old self).is_sound_for((old @writer.entries)[i].reads)
+    }
+
+  claim if succeeds { result == is_sound and @unchecked_reads.is_empty() }
+  claim if is_sound {
+    succeeds and @was_only_checked(old self) and Engine.audit never called
+  }
+
+  claim if succeeds and not result { Engine.audit returned _ }
+
+  if transaction.reads.all(seen => @cache.passes_at(seen.region))
+      and @unchecked_reads.all(id => @cache.passes_at(id)) {
+    @mark_reads_checked()
+    return true
+  }
+
+  @audit()
+  false
+}
+
+fn Engine.mark_reads_checked(edit self) {
+  proved require every id in @unchecked_reads { not @cache.is_damaged_at(:region(id)) }
+
+  @unchecked_reads.clear()
+  @checked_entries = proof_only(@writer.entries.size)
+}
+
+// Whether it's as it was before, except for which reads have been checked.
+spec fn Engine.was_only_checked(self, before: Engine) -> Bool {
+  identical(self, Engine {
+    ..before,
+    unchecked_reads: @unchecked_reads,
+    checked_entries: @checked_entries,
+  })
 }
 
 // Takes a dropped order off the list without running it.
@@ -282,7 +349,7 @@ pub fn Engine.audit(edit self) {
 
   // Damage is only ever cleared by a replay of the log, and without damage nothing changes.
   spec is_damaged = any part: Suspect { (old @cache).is_damaged_at(part) }
-  claim if not is_damaged { succeeds and identical(self, old self) }
+  claim if not is_damaged { succeeds and @was_only_checked(old self) }
   claim if is_damaged and succeeds { Engine.rebuild returned _ }
   claim before Engine.rebuild(_, contents, _) {
     last log.Writer.read_back returned found and identical(contents, found)
@@ -294,13 +361,15 @@ pub fn Engine.audit(edit self) {
   }
 
   suspects = @cache.audit()
-  if suspects.is_empty() { return }
+  if suspects.is_empty() { return @mark_reads_checked() }
 
   contents = @writer.read_back()
   @file = data_file.open(@folder, contents.head.manifest)
   @writer = log.open(@folder, contents.head.generation)
   @cache = Cache.new()
   @checkpoint_number = @next_number
+  @unchecked_reads.clear()
+  @checked_entries = proof_only(0)
   @rebuild(contents, suspects)
 }
 
@@ -320,6 +389,7 @@ pub fn Engine.checkpoint(edit self) {
 }
 
 fn Engine.save(edit self) {
+  proved require @unchecked_reads.is_empty()
   claim if succeeds { checkpoint.save returned _ }
   claim before checkpoint.save(_, _, cache, next_number, listed) {
     identical(cache, old @cache)
@@ -330,4 +400,5 @@ fn Engine.save(edit self) {
   @writer = checkpoint.save(@folder, edit @file, @cache, @next_number, @dropped_orders())
   @cache.mark_saved()
   @checkpoint_number = @next_number
+  @checked_entries = proof_only(0)
 }

@@ -15,18 +15,29 @@ type Refusal { reason: Text }
 pub fn run(edit engine: Engine, order: Order, settles: Size?) -> Outcome {
   claim before Engine.commit(_, transaction, text, settled) {
     last try_steps returned attempt
+      and attempt.refusal is none
       and identical(transaction, attempt.transaction)
       and text == order.text
       and settled == settles
   }
 
+  // A refusal is only given once all that the order read has been confirmed.
+  claim before Engine.confirm_reads(_, transaction) {
+    last try_steps returned attempt and identical(transaction, attempt.transaction)
+  }
+
+  claim if succeeds and result is :refused(reason) {
+    last Engine.confirm_reads returned true
+      and last try_steps returned attempt
+      and attempt.refusal == reason
+      and engine.is_sound_for(attempt.transaction.reads)
+  }
+
   loop {
-    attempt = try_steps(edit engine, order.steps) catch e {
-      match e {
-        Refusal(refusal) => return :refused(refusal.reason)
-        NoSuchPage(missing) => return :refused("there's no page {missing.number}")
-        else => fail e
-      }
+    attempt = try_steps(edit engine, order.steps)
+    if attempt.refusal is some(reason) {
+      if engine.confirm_reads(attempt.transaction) { return :refused(reason) }
+      continue
     }
 
     match engine.commit(attempt.transaction, order.text, settles) {
@@ -36,7 +47,12 @@ pub fn run(edit engine: Engine, order: Order, settles: Size?) -> Outcome {
   }
 }
 
-type Attempt { transaction: Transaction = Transaction.new(), shown: Text = "" }
+// `refusal` says why the steps stopped early, if they did.
+type Attempt {
+  transaction: Transaction = Transaction.new(),
+  shown: Text = "",
+  refusal: Text? = none,
+}
 
 // Whether every read so far was noted in this transaction, and is still there.
 spec fn has_every_read(transaction: Transaction) -> Bool {
@@ -53,7 +69,17 @@ fn try_steps(edit engine: Engine, steps: [Step]) -> Attempt {
   claim never uses files except [Engine.read, Engine.write]
 
   var attempt = Attempt {}
-  for step in steps { attempt.perform(edit engine, step) }
+  for step in steps {
+    attempt.perform(edit engine, step) catch e {
+      attempt.refusal = match e {
+        Refusal(refusal) => refusal.reason
+        NoSuchPage(missing) => "there's no page {missing.number}"
+        else => fail e
+      }
+
+      break
+    }
+  }
 
   attempt
 }
