@@ -21,7 +21,10 @@ fn failure(message: Str) -> CommandResult {
 
 fn printed(lines: Str) -> CommandResult { CommandResult { stdout: "{lines}\n" } }
 
-fn run(script: Str) -> CommandResult { run_command("run db", input: script) }
+// Runs a script, with a newline after its last line.
+fn run(script: Str, folder: Str = "db") -> CommandResult {
+  run_command("run {folder}", input: "{script}\n")
+}
 
 fn contents(path: Str) -> List<u8> { read_file_bytes(path) else panic("the file is missing") }
 
@@ -410,8 +413,8 @@ test "an order whose bytes look like a frame of the log can be torn like any oth
   with_store(() => {
     // A rehearsal on another store shows where the bytes will lie, and what a frame there needs.
     _ = run_command("create twin --pages 4")
-    _ = run_command("run twin", input: "order a: 0:0 = 5")
-    _ = run_command("run twin", input: "order b: write 2:0 {"ab".repeat(17)}; 3:0 = 1\ncrash")
+    _ = run("order a: 0:0 = 5", "twin")
+    _ = run("order b: write 2:0 {"ab".repeat(17)}; 3:0 = 1\ncrash", "twin")
     rehearsed = contents("twin/pages.log")
     offset = rehearsed.find_bytes([u8(0xab); 17]) else panic("the write is logged")
     forged = frames.wrap("x", log.parse(rehearsed).head.generation, offset)
@@ -427,7 +430,7 @@ test "an order whose bytes look like a frame of the log can be torn like any oth
 test "the orders of a deleted store aren't replayed from a block that it left" with scenarios {
   with_store(() => {
     _ = run_command("create deleted --pages 4")
-    _ = run_command("run deleted", input: "order theirs: 0:0 = 5\ncrash")
+    _ = run("order theirs: 0:0 = 5\ncrash", "deleted")
     bare = contents("db/pages.log")
     write_file("db/pages.log", concat([bare, contents("deleted/pages.log")[bare.size..]]))
     expect run_command("dump db") == CommandResult {}

@@ -351,7 +351,8 @@ pub fn store_state() -> (Text, Text) {
 // Runs the model's script on the real store, to a crash or to its end.
 pub fn check_run(edit model: Model, crashes: Bool) {
   if not crashes { model.checkpoint() }
-  result = run_command(model.command(), input: "{model.script}{if crashes { "crash" } else { "" }}")
+  result =
+    run_command(model.command(), input: "{model.script}{if crashes { "crash\n" } else { "" }}")
   expect result.exit_code == 0
   expect result.stdout == model.output
   model.restart()
