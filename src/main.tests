@@ -287,6 +287,24 @@ test "a bad line ends the run, and the orders before it stand" with scenarios {
   })
 }
 
+fn cut_short(line: Int) -> CommandResult { failure("line {line}: it doesn't end with a newline") }
+
+test "half an order doesn't commit, and the orders before it stand" with scenarios {
+  with_store(() => {
+    expect run_command("run db", input: "order tip: 3:0 = 7\norder pay: 2:0 -= 5")
+      == CommandResult { ..cut_short(2), stdout: "committed 1 tip\n" }
+    expect run_command("dump db") == printed("3:0 = 7")
+  })
+}
+
+test "a dismissal that's cut short leaves the list alone" with scenarios {
+  with_store(() => {
+    _ = run(shop)
+    expect run_command("run db", input: "dismiss 3") == cut_short(1)
+    expect run_command("dropped db") == printed(shop_drops)
+  })
+}
+
 test "a dropped order is listed until it's reentered or dismissed, which happens once"
     with scenarios {
   with_store(() => {
