@@ -432,3 +432,32 @@ test "no command harms a store while one of its files is away" (events: Events, 
     expect store_state() == model.state()
   })
 }
+
+test "wherever a script is cut, the store is as its whole lines left it" (
+  events: Events,
+  last: Line,
+  cut: u8,
+  has_crlf: Bool,
+) with scenarios {
+  scenarios.run(main.main, autostart: false, () => {
+    expect run_command("create db --pages 3").exit_code == 0
+    var model = Model.new(3)
+    for line in events.flat_map(event => event.lines()) { model.perform(line) }
+
+    var longer = copy model
+    longer.perform(last)
+    ending = if has_crlf { "\r\n" } else { "\n" }
+    whole_size = model.script.replace("\n", ending).size
+    script = longer.script.replace("\n", ending)
+    input = script[..whole_size + 1 + cut % (script.size - whole_size - 1)]
+
+    model.checkpoint()
+    expect run_command(model.command(), input: input) == scenarios.CommandResult {
+      exit_code: 1,
+      stdout: model.output,
+      stderr: "stray: line {script.count("\n")}: it doesn't end with a newline\n",
+    }
+
+    expect store_state() == model.state()
+  })
+}
