@@ -15,8 +15,6 @@
 - **Should a recovery say when it discards the end of the log?** It doesn't, since that's normal after
   a crash. But the damage that's listed last below looks the same, and loses reported orders with no
   word. A warning is cheap, and telling the two apart would take a second sync for each batch.
-- **Should a last line with no newline be run?** It is. So if the script's writer dies in the middle
-  of `order pay: 1:0 -= 5; 2:0 += 5`, half of the order can commit. It could be a bad line instead.
 
 ## Rules that must always hold
 1. A page that fails its audit never reaches the data file.
@@ -29,6 +27,7 @@
 6. A dropped order stays on the list until it's reentered or dismissed, and is never reentered twice.
 7. No order is refused because of stray bytes that an audit would find, whether it read them itself
    or they reached it through other orders.
+8. No part of a line that was cut short is ever run.
 
 ## Other rules
 - A store has one process at a time. Another fails at once with "the store is in use".
@@ -51,7 +50,7 @@
   read back its own bytes. But a repair that it sets off reports all the damage in memory.
 - A reentered order runs on today's pages under a new number. If it's refused, it stays listed.
   Reentering or dismissing a number that isn't listed prints `skipped`. A dismissal uses up a number.
-- A bad line ends the run, and the orders before it stand.
+- A comment that isn't UTF-8 is a bad line for that reason, even as a last line with no newline.
 - An order that wasn't reported before a kill or a failure may or may not have committed.
 - Damage to the files is reported, and isn't repaired. Every command reports a data file of the wrong
   size. A page that's damaged, or isn't the one last saved (as when an older copy of either file is

@@ -40,7 +40,7 @@ fn check_under_faults(take model: Model, lines: [Line]) {
   if each(false, true) { power_loss() }
 
   state = store_state()
-  probe = run_command("run db", input: "order probe: need 0 >= 0").stdout
+  probe = run_command("run db", input: "order probe: need 0 >= 0\n").stdout
   expect stages.any(
     stage => stage.output.size >= result.stdout.size
       and stage.state() == state

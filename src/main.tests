@@ -305,6 +305,38 @@ test "a dismissal that's cut short leaves the list alone" with scenarios {
   })
 }
 
+test "a missing newline is reported before any other mistake, and stops a crash" with scenarios {
+  with_store(() => {
+    for line in ["crash", "audit # note", "order", "scribble 9:0 00", "\u{feff}audit", "audit\r"] {
+      expect run_command("run db", input: line) == cut_short(1)
+    }
+
+    expect run_command("run db", input: "order café".bytes[..10]) == cut_short(1)
+  })
+}
+
+test "a last line that's blank or only a comment needs no newline" with scenarios {
+  with_store(() => {
+    last = each("", " \t", "\r", "# done", "  # order b: 0:0 = 2")
+    expect run_command("run db", input: "\u{feff}{last}") == CommandResult {}
+    expect run_command("run db", input: "\u{feff}order a: 0:0 = 1\r\n{last}")
+      == printed("committed 1 a")
+  })
+}
+
+test "a line that arrives in pieces waits for its newline" with scenarios {
+  with_store(() => {
+    process = scenarios.start_command("run db")
+    process.type_text("order a: 1:0 = 9\norder pay: 1:0 -= 5")
+    expect process.wait_for_exit(1s) is none and process.stdout() == "committed 1 a\n"
+
+    process.type_text("; 2:0 += 5\n")
+    process.close_input()
+    expect process.wait_for_exit(1s) == 0
+    expect run_command("dump db") == printed("1:0 = 4\n2:0 = 5")
+  })
+}
+
 test "a dropped order is listed until it's reentered or dismissed, which happens once"
     with scenarios {
   with_store(() => {

@@ -28,6 +28,7 @@ pub type Operator = set | add | subtract
 pub type Value = constant(Int) | stored(Span)
 
 pub table SyntaxError | message: LogLine {
+  no_newline          | "it doesn't end with a newline"
   not_utf8            | "it isn't UTF-8"
   unknown_line        | "expected order, reenter N, dismiss N, scribble PLACE HEX, audit, checkpoint or crash"
   bad_name            | "expected order NAME: STEP; STEP; ..."
@@ -40,8 +41,11 @@ pub table SyntaxError | message: LogLine {
   outside_image       | "expected a scribble within the 4,096 bytes of a page and its checksums"
 }
 
-// Returns none for a line that's blank, or only a comment.
-pub fn parse_line(line: [u8]) -> Line? {
+// Returns none for a line that's blank, or only a comment. Any other may be just the start of what
+// its writer meant, unless a newline came after it.
+pub fn parse_line(line: [u8], has_newline: Bool = true) -> Line? {
+  if not has_newline and not line.cut('#').0.trim().is_empty() { fail SyntaxError.no_newline }
+
   whole = line.utf8() else fail SyntaxError.not_utf8
   text = whole.cut('#').0.trim()
   keyword = try text.words().first()

@@ -29,10 +29,11 @@ pub fn run(folder: Path, limits: Limits, take input: io.Reader) {
   loop {
     // The lines that have already arrived share one sync.
     if not input.buffered().has('\n') { session.flush() }
+    has_newline = wait_for_newline(edit input)
     text = input.read_line() else break
     line_number += 1
 
-    goes_on = session.handle(text) catch e {
+    goes_on = session.handle(text, has_newline) catch e {
       reason: LogLine = match e {
         SyntaxError(error) => error.message
         NoSuchPage(missing) => missing.text()
@@ -50,6 +51,17 @@ pub fn run(folder: Path, limits: Limits, take input: io.Reader) {
   remind(session.engine)
 }
 
+// Buffers all of the next line, and returns false if the input ends first. `read_line` doesn't say.
+fn wait_for_newline(edit input: io.Reader) -> Bool {
+  var searched = 0
+  while input.buffered()[searched..].find('\n') is none {
+    searched = input.buffered().size
+    if input.fill(searched + 1) == searched { return false }
+  }
+
+  true
+}
+
 // A repair's own report is lost if the process is killed just after it, so later runs say this.
 pub fn remind(engine: Engine) {
   if engine.dropped.is_empty() { return }
@@ -58,8 +70,8 @@ pub fn remind(engine: Engine) {
 }
 
 // Returns false if the line says to stop without a checkpoint.
-fn Session.handle(edit self, text: [u8]) -> Bool {
-  line = script.parse_line(text) else return true
+fn Session.handle(edit self, text: [u8], has_newline: Bool) -> Bool {
+  line = script.parse_line(text, has_newline) else return true
   match line {
     :order(order) => @run_order(order, none)
     :reenter(number) => @reenter(number)
