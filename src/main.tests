@@ -459,6 +459,24 @@ test "a damaged log is reported, and left as it is" with scenarios {
   })
 }
 
+fn loss_warning(number: Int) -> Text {
+  "stray: discarded the unreadable end of the log; "
+    + "any order reported as number {number} or later is lost\n"
+}
+
+test "a recovery that discards reported orders says so, once" with scenarios {
+  with_store(() => {
+    expect run("order a: 1:0 = 10\norder b: 2:0 = 5\ncrash")
+      == printed("committed 1 a\ncommitted 2 b")
+    whole = contents("db/pages.log")
+    write_file("db/pages.log", whole[..whole.size - 1])
+
+    expect run_command(each("dump db", "dropped db", "run db"))
+      == CommandResult { stderr: loss_warning(1) }
+    expect run("order c: show 1:0") == printed("committed 1 c: 0")
+  })
+}
+
 test "an order whose bytes look like a frame of the log can be torn like any other" with scenarios {
   with_store(() => {
     // A rehearsal on another store shows where the bytes will lie, and what a frame there needs.
@@ -472,7 +490,7 @@ test "an order whose bytes look like a frame of the log can be torn like any oth
     _ = run("order a: 0:0 = 5")
     _ = run("order b: write 2:0 {codec.hex(forged)}; 3:0 = 1\ncrash")
     write_file("db/pages.log", contents("db/pages.log")[..offset + forged.size])
-    expect run_command("dump db") == printed("0:0 = 5")
+    expect run_command("dump db") == CommandResult { ..printed("0:0 = 5"), stderr: loss_warning(2) }
   })
 }
 
@@ -483,7 +501,7 @@ test "the orders of a deleted store aren't replayed from a block that it left" w
     _ = run("order theirs: 0:0 = 5\ncrash", "deleted")
     bare = contents("db/pages.log")
     write_file("db/pages.log", concat([bare, contents("deleted/pages.log")[bare.size..]]))
-    expect run_command("dump db") == CommandResult {}
+    expect run_command("dump db") == CommandResult { stderr: loss_warning(1) }
   })
 }
 
