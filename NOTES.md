@@ -12,9 +12,9 @@
   a crash, or a repair for another reason, before the next checkpoint does drop that order. A replay
   at every checkpoint would always drop it. That would add about half to the time of a bulk run, and
   a checkpoint would fail on a damaged log that it now just replaces.
-- **Should a recovery say when it discards the end of the log?** It doesn't, since that's normal after
-  a crash. But the damage that's listed last below looks the same, and loses reported orders with no
-  word. A warning is cheap, and telling the two apart would take a second sync for each batch.
+- **What if a recovery can't write its warning,** as when standard error is on a full disk? The
+  ticket keeps the exit code as it was, but also says that nothing is discarded without a warning.
+  The second wins: the command exits with 1, and leaves the log for the next one.
 
 ## Rules that must always hold
 1. A page that fails its audit never reaches the data file.
@@ -28,6 +28,7 @@
 7. No order is refused because of stray bytes that an audit would find, whether it read them itself
    or they reached it through other orders.
 8. No part of a line that was cut short is ever run.
+9. No recovery discards any of the log without a warning, even if it's killed.
 
 ## Other rules
 - A store has one process at a time. Another fails at once with "the store is in use".
@@ -56,7 +57,7 @@
   size. A page that's damaged, or isn't the one last saved (as when an older copy of either file is
   put back), is reported when it's read, and `dump` reads them all.
 - A store from before the log described the data file is taken as it's found, once, when it's opened.
-- Some damage can't be told from a normal history, and isn't reported: after a crash, a log
-  that's damaged in its last batch, is cut short, or is ruined from a batch's header to its end, whose
-  last batches are discarded, and an older copy of the log whose pages are still those in the data
-  file (as when both files are put back together).
+- A recovery that's killed after its warning may leave the next one to give it again. A repair in a
+  running process gives it too, if it finds bytes after the last batch that it wrote.
+- An older copy of the log whose pages are still those in the data file (as when both files are put
+  back together) can't be told from a normal history, and isn't reported.

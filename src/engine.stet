@@ -3,6 +3,7 @@
 // The data file changes only at a checkpoint, so it and the log can always rebuild the pages
 // without trusting anything that's in memory. After a failure, drop the Engine and open it again.
 import io
+import unix { Stderr }
 import ./address { Patch, RegionId, Span, Suspect }
 import ./cache { Cache }
 import ./checkpoint
@@ -146,6 +147,13 @@ fn Engine.rebuild(edit self, contents: log.Contents, suspects: [Suspect]) {
       }
   }
 
+  // No bytes of the log are given up until the user has been told which orders they may have held.
+  claim before checkpoint.save(_, _, _, next_number, _) {
+    not contents.has_unreadable_end or warn_of_loss(next_number) returned _
+  }
+
+  claim if not contents.has_unreadable_end { warn_of_loss never called }
+
   if not contents.pages.is_empty() {
     @file.record(contents.head.saved_pages, contents.pages)
     @file.save(contents.head.saved_pages, contents.pages)
@@ -159,6 +167,7 @@ fn Engine.rebuild(edit self, contents: log.Contents, suspects: [Suspect]) {
   var clean = replay.into_cache()
 
   if not clean.audit().is_empty() { fail AuditFailed {} }
+  if contents.has_unreadable_end { warn_of_loss(next_number) }
   if not contents.is_bare or contents.head.manifest is none {
     @writer = checkpoint.save(@folder, edit @file, clean, next_number, listed)
   }
@@ -171,6 +180,15 @@ fn Engine.rebuild(edit self, contents: log.Contents, suspects: [Suspect]) {
   if not suspects.is_empty() or not dropped.is_empty() {
     @repairs.push(Repair { suspects, replayed, dropped })
   }
+}
+
+// Fails if the warning can't be written, so that the log is kept for a recovery that can give it.
+fn warn_of_loss(first_lost: Size) {
+  claim if succeeds { Stderr.write returned :done }
+
+  warning = "stray: discarded the unreadable end of the log; "
+    + "any order reported as number {first_lost} or later is lost\n"
+  if Stderr.write(warning) is :failed(reason) { fail io.Error { path: "standard error", reason } }
 }
 
 // Returns the repairs that have been made since it was last called. They're already durable.

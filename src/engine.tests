@@ -1,8 +1,9 @@
 import system { FakeDisk }
+import unix { FakeStderr }
 import ./frames
 import ./helpers { span }
 
-with Fs, Disk, FileInfo, FileControl = FakeDisk.new()
+with Fs, Disk, FileInfo, FileControl = FakeDisk.new(), Stderr = FakeStderr.new()
 
 fn new_store(limits: Limits = Limits {}) -> Engine {
   store.create("db", 4)
@@ -243,6 +244,18 @@ test "whatever is in a torn batch or shows through it, the store opens with just
   for at in 0..tear.lost { torn[at] = leftover.get(at) else 0 }
   io.save("db/pages.log", whole + torn)
   expect saved_bytes() == [7, 0, 0, 0]
+}
+
+test "a recovery that can't write its warning leaves the log for one that can" {
+  damaged = concat([log_after("db", 0), "x"])
+  io.save("db/pages.log", damaged)
+
+  Stderr.write.answer_next(:failed(each(:full, :closed, :too_many)))
+  expect open("db") fails io.Error { .. }
+  expect io.read("db/pages.log") == damaged
+
+  expect saved_bytes() == [7, 0, 0, 0]
+  expect Stderr.bytes.ends_with("number 2 or later is lost\n")
 }
 
 test "a log that skips or repeats a transaction is refused, and nothing is saved" {

@@ -53,6 +53,8 @@ pub type Contents {
   pub readonly pages: Map<PageNumber, Page>,
   // True if nothing follows the head, not even part of a frame, as after a clean stop.
   pub readonly is_bare: Bool,
+  // True if there are bytes after the last whole frame, which replacing the log would discard.
+  pub readonly has_unreadable_end: Bool,
   // Where the last whole frame ends.
   end: Size,
   // The batches, one after another.
@@ -65,7 +67,7 @@ fn next_frame(log: [u8], generation: u64, edit offset: Size) -> [u8]? {
   payload
 }
 
-// Leaves out a torn last batch, which was never reported as committed.
+// Leaves out a bad last batch. A crash may have torn it, or it was damaged after it was reported.
 pub fn parse(log: [u8]) -> Contents {
   var offset: Size = 0
   encoded_head = next_frame(log, head_generation, edit offset) else fail LogDamaged {}
@@ -82,7 +84,7 @@ pub fn parse(log: [u8]) -> Contents {
   while next_frame(log, head.generation, edit offset) is some(batch) { body.extend(batch) }
   if frames.has_frame_after(log, head.generation, offset) { fail LogDamaged {} }
 
-  Contents { head, pages, is_bare, end: offset, body }
+  Contents { head, pages, is_bare, has_unreadable_end: offset < log.size, end: offset, body }
 }
 
 // Reads the entry that starts at `at` in the body, and moves `at` past it.
