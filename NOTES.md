@@ -1,17 +1,6 @@
 # Notes
 
 ## Open questions
-- **Must every transaction that touched a suspect region be dropped?** SPEC.md says "only if", and
-  also "just the transactions that the bad bytes influenced". So the fewest are dropped: those that
-  read a byte which the repaired history doesn't have there. One that read the region before the
-  scribble, read only its good bytes or only wrote to it survives.
-- **Is a region suspect if the process died before it was audited?** It's taken to be. The scribble
-  died with the process, but what it influenced is in the log, so the next start drops that too.
-- **What if a second scribble exactly undoes the first before an audit?** No checksum can see that,
-  so no region is suspect, and an order that read it in between survives, with its wrong result. But
-  a crash, or a repair for another reason, before the next checkpoint does drop that order. A replay
-  at every checkpoint would always drop it. That would add about half to the time of a bulk run, and
-  a checkpoint would fail on a damaged log that it now just replaces.
 - **What if a recovery can't write its warning,** as when standard error is on a full disk? The
   ticket keeps the exit code as it was, but also says that nothing is discarded without a warning.
   The second wins: the command exits with 1, and leaves the log for the next one.
@@ -31,6 +20,13 @@
 9. No recovery discards any of the log without a warning, even if it's killed.
 
 ## Other rules
+- The fewest orders are dropped: those that read a byte which the repaired history doesn't have there.
+  One that read the region before the scribble, read only its good bytes or only wrote to it survives.
+- A crash before an audit still traces the scribble: the next start drops what it influenced.
+- A scribble that's exactly undone before it's checked leaves no suspect, and a checkpoint doesn't
+  replay the log for it. An order that read it in between survives with its wrong result, which can
+  get a later one refused. But a crash, or a repair for another reason, before the next checkpoint
+  does drop that order.
 - A store has one process at a time. Another fails at once with "the store is in use".
 - `create` refuses a folder that has a pages.db, or a pages.log other than one that has never had
   an order, as an interrupted `create` leaves.
