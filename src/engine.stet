@@ -365,7 +365,7 @@ pub fn Engine.audit(edit self) {
     every part: Suspect { not @cache.is_damaged_at(part) }
   }
 
-  // Damage is only ever cleared by a replay of the log, and without damage nothing changes.
+  // Damage is only ever cleared by a replay of the log. Without any, it just marks reads checked.
   spec is_damaged = any part: Suspect { (old @cache).is_damaged_at(part) }
   claim if not is_damaged { succeeds and @was_only_checked(old self) }
   claim if is_damaged and succeeds { Engine.rebuild returned _ }
