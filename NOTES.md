@@ -1,16 +1,15 @@
 # Notes
 
 ## Open questions
-- **What if a recovery can't write its warning,** as when standard error is on a full disk? The
-  ticket keeps the exit code as it was, but also says that nothing is discarded without a warning.
-  The second wins: the command exits with 1, and leaves the log for the next one.
+None.
 
 ## Rules that must always hold
 1. A page that fails its audit never reaches the data file.
 2. A proper write never hides a scribble, and never makes a good page look bad.
 3. An order is dropped only if it touched a suspect region or something that a dropped order wrote.
-4. After a repair nothing is left of the bad bytes: the pages are just what the surviving orders
-   would have made by themselves.
+4. After a repair nothing is left of the bad bytes: the pages are just what the replayed and adjusted
+   orders would have made if they alone had run, in order. None of them would have been refused, or
+   shown anything different.
 5. Every other order that was reported as committed survives, whole, even if the power fails or the
    repair itself is killed.
 6. A dropped order stays on the list until it's reentered or dismissed, and is never reentered twice.
@@ -18,15 +17,24 @@
    or they reached it through other orders.
 8. No part of a line that was cut short is ever run.
 9. No recovery discards any of the log without a warning, even if it's killed.
+10. A repair that's killed and begun again adjusts the same orders, each just once.
 
 ## Other rules
-- The fewest orders are dropped: those that read a byte which the repaired history doesn't have there.
-  One that read the region before the scribble, read only its good bytes or only wrote to it survives.
-- A crash before an audit still traces the scribble: the next start drops what it influenced.
+- An order that read no wrong byte is replayed: one that read the region before the scribble, read
+  only its good bytes or only wrote to it. A byte is wrong if the repaired history, with the adjusted
+  orders' new writes, doesn't have it there.
+- An order that read a wrong byte is tried again at its own turn, by every repair and recovery. It's
+  adjusted if no step gets it refused, `show` and `read` give the same, `=` stores the same number,
+  and `+=` and `-=` add or take the same amount. The number that those two change may differ, unless
+  it lies across two regions. Otherwise the order is dropped whole.
+- An adjusted order keeps its number and gets no line. If it was a reentry, its old number stays off
+  the list. The `repaired` line counts adjusted orders only if there are any.
+- A crash before an audit still traces the scribble. A recovery at the start of `run` prints its
+  `repaired` line if it adjusted or dropped an order.
 - A scribble that's exactly undone before it's checked leaves no suspect, and a checkpoint doesn't
   replay the log for it. An order that read it in between survives with its wrong result, which can
   get a later one refused. But a crash, or a repair for another reason, before the next checkpoint
-  does drop that order.
+  does adjust or drop that order.
 - A store has one process at a time. Another fails at once with "the store is in use".
 - `create` refuses a folder that has a pages.db, or a pages.log other than one that has never had
   an order, as an interrupted `create` leaves.
@@ -39,8 +47,12 @@
 - Damage to a checksum is reported as its region, and to a page's trailer as `suspect PAGE:4080-4095`.
   Either sets off a repair, but neither drops an order, since no order can read those bytes.
 - An order that only reads is logged too, and is dropped if it was shown bad bytes.
-- A dropped order's line names the first region where it read a wrong byte. If dropped orders of the
-  same repair had written to that region it names the latest, even if the byte itself was a stray one.
+- A dropped order's line names the region of the first byte that its first failing step sees
+  differently, even one that the order wrote itself. A step reads from left to right, but `+=` and
+  `-=` read the number that they change last. If dropped orders of the same repair had written to that
+  region it names the latest, even if the byte itself was a stray one. It never names an adjusted one.
+- If a dropped order had `show` or `read` steps, its line ends with `; showed` and the values from its
+  `committed` line. One that an older program had already listed keeps the line that it had.
 - An order is refused if a `need` fails, a result overflows or it names a page that isn't there. It
   takes no number and isn't logged, so it's never listed.
 - The check before a refusal leaves out a page's trailer, and a region where the order only wrote or
@@ -53,6 +65,7 @@
   size. A page that's damaged, or isn't the one last saved (as when an older copy of either file is
   put back), is reported when it's read, and `dump` reads them all.
 - A store from before the log described the data file is taken as it's found, once, when it's opened.
+- A recovery that can't write its warning exits with 1, and leaves the log for the next command.
 - A recovery that's killed after its warning may leave the next one to give it again. A repair in a
   running process gives it too, if it finds bytes after the last batch that it wrote.
 - An older copy of the log whose pages are still those in the data file (as when both files are put
