@@ -1,15 +1,12 @@
 // Runs an order as one transaction.
-import codec
-import ./address { Span }
 import ./cache
 import ./engine { Engine, NoSuchPage }
-import ./script { Order, Step, Value }
+import ./script { Order, Step }
+import ./steps { Refusal, effect_of }
 import ./transaction { Transaction }
 
 // `shown` is what the order's show and read steps gave, each after a space.
 pub type Outcome = committed(number: Size, shown: Text) | refused(reason: Text)
-
-type Refusal { reason: Text }
 
 // A refused order changes nothing. `settles` is the dropped order that this one reenters.
 pub fn run(edit engine: Engine, order: Order, settles: Size?) -> Outcome {
@@ -88,60 +85,9 @@ fn Attempt.perform(edit self, edit engine: Engine, step: Step) {
   claim if (old engine).is_current(old @transaction) { engine.is_current(@transaction) }
   claim (old @transaction).reads.is_prefix_of(@transaction.reads) and has_every_read(@transaction)
 
-  match step {
-    :assign(span, operator, factors) => {
-      operand = @product(edit engine, factors)
-      result = match operator {
-        :set => operand
-        :add => in_range(@number_at(edit engine, span).checked_add(operand))
-        :subtract => in_range(@number_at(edit engine, span).checked_sub(operand))
-      }
-
-      engine.write(edit @transaction, span, u64.wrap(result).le_bytes())
-    }
-    :need(value, at_least) => {
-      found = @evaluate(edit engine, value)
-      least = @evaluate(edit engine, at_least)
-      if found < least { fail Refusal { reason: "{found} is less than {least}" } }
-    }
-    :show(span) => {
-      number = @number_at(edit engine, span)
-      @shown.add(" {number}")
-    }
-    :read_bytes(span) => @shown.add(" {codec.hex(engine.read(edit @transaction, span))}")
-    :write_bytes(span, bytes) => engine.write(edit @transaction, span, bytes)
+  match effect_of(step, span => engine.read(edit @transaction, span)) {
+    :nothing => {}
+    :show(value) => @shown.add(" {value}")
+    :write(span, bytes) | :change(span, bytes, _) => engine.write(edit @transaction, span, bytes)
   }
-}
-
-fn in_range(result: Int?) -> Int {
-  result else fail Refusal { reason: "a result doesn't fit in 64 bits" }
-}
-
-fn Attempt.product(edit self, edit engine: Engine, factors: [Value]) -> Int {
-  claim if (old engine).is_current(old @transaction) { engine.is_current(@transaction) }
-  claim (old @transaction).reads.is_prefix_of(@transaction.reads) and has_every_read(@transaction)
-
-  var product = 1
-  for factor in factors {
-    invariant (old @transaction).reads.is_prefix_of(@transaction.reads)
-      and has_every_read(@transaction)
-
-    product = in_range(product.checked_mul(@evaluate(edit engine, factor)))
-  }
-
-  product
-}
-
-fn Attempt.evaluate(edit self, edit engine: Engine, value: Value) -> Int {
-  claim if (old engine).is_current(old @transaction) { engine.is_current(@transaction) }
-  claim (old @transaction).reads.is_prefix_of(@transaction.reads) and has_every_read(@transaction)
-
-  match value {
-    :constant(number) => number
-    :stored(span) => @number_at(edit engine, span)
-  }
-}
-
-fn Attempt.number_at(edit self, edit engine: Engine, span: Span) -> Int {
-  Int.wrap(engine.read(edit @transaction, span).load_le64(0))
 }
