@@ -40,6 +40,10 @@ pub fn Suspect.page(self) -> PageNumber {
 pub data Patch { region: RegionId, start: Size, bytes: List<u8> }
   where start + bytes.size <= region_size
 
+pub fn Patch.has_place_of(self, other: Patch) -> Bool {
+  @region == other.region and @start == other.start and @bytes.size == other.bytes.size
+}
+
 pub spec fn Patch.covers(self, id: RegionId, at: Int) -> Bool {
   @region == id and @start <= at < @start + @bytes.size
 }

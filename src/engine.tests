@@ -1,7 +1,7 @@
 import system { FakeDisk }
 import unix { FakeStderr }
 import ./frames
-import ./helpers { span }
+import ./helpers { patch, span }
 
 with Fs, Disk, FileInfo, FileControl = FakeDisk.new(), Stderr = FakeStderr.new()
 
@@ -17,12 +17,12 @@ fn Engine.put(edit self, pages: [u32], byte: u8) -> Commit {
   @commit(transaction, "put {byte}")
 }
 
-// Commits a transaction that copies the byte at the start of one page to the start of another.
+// Commits a transaction that copies the number at the start of one page to the start of another.
 fn Engine.carry(edit self, from: u32, to: u32) -> Commit {
   var transaction = Transaction.new()
-  seen = @read(edit transaction, span(from, 0, 1))
-  @write(edit transaction, span(to, 0, 1), seen)
-  @commit(transaction, "carry {from} to {to}")
+  seen = @read(edit transaction, span(from, 0, 8))
+  @write(edit transaction, span(to, 0, 8), seen)
+  @commit(transaction, "carry: {to}:0 = {from}:0")
 }
 
 // Opens the store, and returns the byte at the start of each page in the data file.
@@ -115,8 +115,8 @@ fn store_with_spread_damage() -> Engine {
 
 fn spread_drops() -> List<Dropped> {
   [
-    Dropped { number: 3, order: "carry 0 to 1", region: first_region(0), after: none },
-    Dropped { number: 4, order: "carry 1 to 2", region: first_region(1), after: 3 },
+    Dropped { number: 3, order: "carry: 1:0 = 0:0", region: first_region(0), after: none },
+    Dropped { number: 4, order: "carry: 2:0 = 1:0", region: first_region(1), after: 3 },
   ]
 }
 
@@ -169,10 +169,11 @@ test "a scribble between a transaction's two reads drops it" {
   _ = engine.read(edit transaction, span(0, 0, 8))
   engine.scribble(0, 3, "x")
   _ = engine.read(edit transaction, span(0, 0, 8))
-  expect engine.commit(transaction, "twice") == :committed(1)
+  expect engine.commit(transaction, "twice: show 0:0; show 0:0") == :committed(1)
 
   engine.audit()
   expect engine.dropped.keys() == [1]
+  expect engine.dropped[1].shown == " 0 {120 << 24}"
 }
 
 test "a repair doesn't take damage to the log's last batch for a torn write" {
@@ -262,6 +263,20 @@ test "a log that skips or repeats a transaction is refused, and nothing is saved
   var engine = new_store()
   _ = engine.put([0], 7)
   engine.writer.add(Entry { number: each(1, 3), order: "", reads: [], writes: [] })
+  engine.sync()
+  _ = take engine
+  before = (io.read("db/pages.log"), io.read("db/pages.db"))
+
+  expect open("db") fails log.LogDamaged {}
+  expect (io.read("db/pages.log"), io.read("db/pages.db")) == before
+}
+
+test "an entry that its own order couldn't have made is refused, and nothing is saved" {
+  var engine = new_store()
+  order = each("no steps", "o: need 0:0 >= 8; 1:0 = 0:0", "o: 1:0 = 0:0 * 2", "o: 1:0 = 0:8")
+  seven = u64(7).le_bytes()
+  reads = [patch(0, 0, seven)]
+  engine.writer.add(Entry { number: 1, order, reads, writes: [patch(1, 0, seven)] })
   engine.sync()
   _ = take engine
   before = (io.read("db/pages.log"), io.read("db/pages.db"))

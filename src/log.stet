@@ -20,9 +20,15 @@ pub data Head {
 
 // A transaction that a repair undid. `region` is where it first read a wrong byte, and `after` is
 // the dropped transaction that had written to that region, if one had.
-pub data Dropped { number: Size, order: Text, region: RegionId, after: Size? }
+pub data Dropped {
+  number: Size,
+  order: Text,
+  region: RegionId,
+  after: Size?,
+  shown: Text = "",  // what its show and read steps gave, each after a space
+}
 
-// A committed transaction. `order` is its caller's description of it.
+// A committed transaction. `order` is the text of the order that made it, which a repair may run.
 pub data Entry {
   number: Size,
   order: Text,

@@ -146,8 +146,8 @@ const shop_commits = """
   """
 
 const shop_drops = """
-  dropped 3 bo: 1:0 -= 3; 2:64 = 0:0 * 3; show 2:64  # read stray bytes in 0:0-63
-  dropped 5 till: 3:0 = 2:0; 3:0 += 2:64; show 3:0  # read 2:64-127 after 3 wrote there
+  dropped 3 bo: 1:0 -= 3; 2:64 = 0:0 * 3; show 2:64  # read stray bytes in 0:0-63; showed 3
+  dropped 5 till: 3:0 = 2:0; 3:0 += 2:64; show 3:0  # read 2:64-127 after 3 wrote there; showed 503
   """
 
 const shop_repair = "{shop_drops}\nrepaired: 3 replayed, 2 dropped"
@@ -239,7 +239,7 @@ test "an order that stray bytes would get refused runs again on the repaired pag
     expected = """
       committed 3 tea: 0
       suspect 0:0-63
-      dropped 3 tea: 2:0 -= 0:0; show 2:0  # read stray bytes in 0:0-63
+      dropped 3 tea: 2:0 -= 0:0; show 2:0  # read stray bytes in 0:0-63; showed 0
       repaired: 0 replayed, 1 dropped
       committed 4 cake: 500
       """
@@ -363,6 +363,20 @@ test "a reentry that's refused stays listed, and one that's dropped is listed on
     _ = run("scribble 0:0 01\nreenter 1")
     expect run_command("dropped db")
       == printed("dropped 2 a: need 0:0 >= 1; 1:0 += 1  # read stray bytes in 0:0-63")
+  })
+}
+
+test "a dropped order's line gives all that it showed, even if a recovery dropped it"
+    with scenarios {
+  with_store(() => {
+    steps = "show 0:0; write 1:63 abcd; read 1:62 4; 2:0 -= 0:0; show 2:0"
+    result = run("scribble 0:0 07\norder a: {steps}\n{each("", "crash")}")
+    expect result.stdout.starts_with("committed 1 a: 7 00abcd00 -7\n")
+
+    listed = printed("dropped 1 a: {steps}  # read stray bytes in 0:0-63; showed 7 00abcd00 -7")
+    expect run_command("dropped db") == listed
+    _ = run("order b: 0:0 = 9")
+    expect run_command("dropped db") == listed
   })
 }
 

@@ -297,7 +297,8 @@ fn Model.repair(edit self, is_after_crash: Bool) {
       "read stray bytes in {region_label(region)}"
     }
 
-    line = "dropped {commit.number} {order.text()}  # {cause}\n"
+    showed = if commit.trial.shown == "" { "" } else { "; showed{commit.trial.shown}" }
+    line = "dropped {commit.number} {order.text()}  # {cause}{showed}\n"
     @output.add(line)
     @listed.push(Listed { number: commit.number, order, line })
     @ever_dropped.push(commit.number)

@@ -12,6 +12,7 @@ import ./data_file { DataFile }
 import ./history { Checkpoint, Verdict, verdict, writes_of }
 import ./log { Contents, Dropped, Entry, LogDamaged, encoded, spells }
 import ./page { AuditFailed, PageNumber, region_size }
+import ./retry
 
 pub type Replay {
   pub readonly clean: Cache = Cache.new(),
@@ -149,8 +150,16 @@ fn Replay.step(edit self, entry: Entry) {
   // The steps below show that what it finds in the loaded pages holds of the whole checkpoint.
   spec before = @clean
   if entry.reads.first_where(seen => not still_holds(@clean, seen)) is some(bad) {
+    shown = retry.shown_by(entry, @clean)
     after = @dropped_writers.get(bad.region)
-    @dropped.push(Dropped { number: entry.number, order: entry.order, region: bad.region, after })
+    @dropped.push(Dropped {
+      number: entry.number,
+      order: entry.order,
+      region: bad.region,
+      after,
+      shown,
+    })
+
     for write in entry.writes { @dropped_writers[write.region] = entry.number }
     @outcome = proof_only(Verdict { ..@outcome, dropped: @outcome.dropped + [entry] })
     prove every checkpoint: Checkpoint {

@@ -152,5 +152,6 @@ pub fn describe(dropped: Dropped) -> Text {
     "read stray bytes in {dropped.region}"
   }
 
-  "dropped {dropped.number} {dropped.order}  # {cause}"
+  showed = if dropped.shown.is_empty() { "" } else { "; showed{dropped.shown}" }
+  "dropped {dropped.number} {dropped.order}  # {cause}{showed}"
 }
