@@ -48,6 +48,8 @@ pub spec fn Patch.covers(self, id: RegionId, at: Int) -> Bool {
   @region == id and @start <= at < @start + @bytes.size
 }
 
+pub fn Span.is_in_one_region(self) -> Bool { @offset % region_size + @size <= region_size }
+
 // Where a region's byte comes in the span, if it's one of the span's.
 pub spec fn Span.position_of(self, id: RegionId, at: Int) -> Int? {
   position = id.index * region_size + at - @offset

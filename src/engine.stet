@@ -29,7 +29,12 @@ pub NoSuchPage is Shown {
 }
 
 // What a repair found and did. There are no suspects if it was the recovery after a crash.
-pub data Repair { suspects: List<Suspect>, replayed: Size, dropped: List<Dropped> }
+pub data Repair {
+  suspects: List<Suspect>,
+  replayed: Size,
+  adjusted: Size = 0,
+  dropped: List<Dropped>,
+}
 
 // A transaction that would write to a damaged region isn't committed. The store is repaired, and
 // the caller can then run it again.
@@ -109,8 +114,8 @@ pub fn open(folder: Path, limits: Limits = Limits {}) -> Engine {
   engine
 }
 
-// Goes back to the log's checkpoint, replays the entries that no bad byte influenced, and saves the
-// result as a new checkpoint. Until that's saved the log is as it was, so this can be begun again.
+// Goes back to the log's checkpoint, replays, adjusts or drops each entry, and saves the result as
+// a new checkpoint. Until that's saved the log is as it was, so this can be begun again.
 fn Engine.rebuild(edit self, contents: log.Contents, suspects: [Suspect]) {
   proved require @writer.entries.is_empty()
 
@@ -163,7 +168,8 @@ fn Engine.rebuild(edit self, contents: log.Contents, suspects: [Suspect]) {
   next_number = replay.next_number
   listed = replay.listed(contents.head.dropped)
   dropped = copy replay.dropped
-  replayed = next_number - replay.first_number - dropped.size
+  adjusted = replay.adjusted
+  replayed = next_number - replay.first_number - adjusted - dropped.size
   var clean = replay.into_cache()
 
   if not clean.audit().is_empty() { fail AuditFailed {} }
@@ -177,8 +183,8 @@ fn Engine.rebuild(edit self, contents: log.Contents, suspects: [Suspect]) {
   @next_number = next_number
   @checkpoint_number = next_number
   @dropped = Map.of(listed, order => (order.number, order))
-  if not suspects.is_empty() or not dropped.is_empty() {
-    @repairs.push(Repair { suspects, replayed, dropped })
+  if not suspects.is_empty() or adjusted > 0 or not dropped.is_empty() {
+    @repairs.push(Repair { suspects, replayed, adjusted, dropped })
   }
 }
 

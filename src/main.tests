@@ -366,6 +366,66 @@ test "a reentry that's refused stays listed, and one that's dropped is listed on
   })
 }
 
+// Order 2 reads a stray 5, and is dropped. So 1:0 and 1:60 are 10 in the end, and not 15.
+const overstocked = """
+  order open: 1:0 = 10; 1:60 = 10; 2:0 = 9223372036854775797; 2:8 = 3
+  scribble 0:0 05
+  order van: 1:0 += 0:0; 1:56 += 0:0 * 4294967296; 2:0 -= 0:0
+
+  """
+
+test "an order is adjusted if each of its steps passes on the repaired pages" with scenarios {
+  with_store(() => {
+    (steps, look, shown) = each(
+      ("need 1:0 >= 10; 1:0 -= 10", "1:0", 0),
+      ("1:0 += 2:8 * 2; show 2:8", "1:0", 16),
+      ("1:56 += 1", "1:56", (10 << 32) + 1),
+      ("2:0 += 10", "2:0", Int.max_value()),
+      ("3:0 = 1:0 * 0; 3:0 += 4; show 3:0", "3:0", 4),
+      ("1:0 += 1; read 1:1 7", "1:0", 11),
+      ("1:0 += 1; write 1:0 07; show 1:0", "1:0", 7),
+      ("need 0:0 >= 0; 3:60 += 1", "3:60", 1),
+    )
+
+    expect run("{overstocked}order sale: {steps}\naudit\norder look: show {look}").stdout
+      .ends_with("repaired: 1 replayed, 1 adjusted, 1 dropped\ncommitted 4 look: {shown}\n")
+  })
+}
+
+test "an order is dropped whole if any of its steps doesn't pass" with scenarios {
+  with_store(() => {
+    step = each(
+      "need 1:0 >= 11",
+      "2:0 += 11",
+      "show 1:0",
+      "read 1:0 1",
+      "3:8 = 1:0",
+      "3:8 += 1:0",
+      "3:8 -= 1:0",
+      "1:60 += 1",
+    )
+
+    expect run(
+      "{overstocked}order sale: 3:0 += 1; {step}; 3:0 += 1\naudit\norder look: show 3:0"
+    ).stdout.ends_with("repaired: 1 replayed, 2 dropped\ncommitted 4 look: 0\n")
+  })
+}
+
+test "a recovery that only adjusts an order says so, and later orders are judged by the new try"
+    with scenarios {
+  with_store(() => {
+    _ = run(
+      "{overstocked}order a: 1:0 -= 1\norder b: need 1:0 >= 10\norder c: need 1:0 >= 9\ncrash"
+    )
+    expect run("scribble 0:0 05\norder d: need 0:0 >= 0; 1:0 -= 1\ncrash").stdout.ends_with(
+      "after 2 wrote there\nrepaired: 1 replayed, 2 adjusted, 2 dropped\ncommitted 6 d\n"
+    )
+
+    expect run("order e: show 1:0").stdout
+      == "repaired: 0 replayed, 1 adjusted, 0 dropped\ncommitted 7 e: 8\n"
+  })
+}
+
 test "a dropped order's line gives all that it showed, even if a recovery dropped it"
     with scenarios {
   with_store(() => {

@@ -31,6 +31,10 @@ pub type Step =
   | carry(from: Place, to: Place)
   | add(from: Place, to: Place)
   | subtract(Place, Small)
+  | multiply(Place, by: Place, to: Place)
+  | subtract_product(Place, by: Place, from: Place)
+  | read_byte(Place)
+  | write_byte(Place, Small)
   | need(Place, Small)
   | need_at_most(Place, Small)
   | use_missing_page(writes: Bool)
@@ -58,6 +62,10 @@ fn Order.text(self) -> Text {
     :carry(from, to) => "show {from.label()}; {to.label()} = {from.label()}"
     :add(from, to) => "{to.label()} += {from.label()}"
     :subtract(place, value) => "{place.label()} -= {value}"
+    :multiply(place, factor, to) => "{to.label()} = {place.label()} * {factor.label()}"
+    :subtract_product(place, factor, from) => "{from.label()} -= {place.label()} * {factor.label()}"
+    :read_byte(place) => "read {place.label()} 1"
+    :write_byte(place, value) => "write {place.label()} 0{value}"
     :need(place, least) => "need {place.label()} >= {least}"
     :need_at_most(place, most) => "need {most} >= {place.label()}"
     :use_missing_page(writes) => if writes { "3:0 = 1" } else { "show 3:0" }
@@ -65,6 +73,9 @@ fn Order.text(self) -> Text {
 
   "o: {steps.join("; ")}"
 }
+
+// A step that has run. `promises` are the numbers that have to be the same if it's to pass again.
+data Done { promises: List<Int> = [] }
 
 // One run of an order, on its own copy of the memory.
 data Trial {
@@ -75,34 +86,73 @@ data Trial {
   pages: Set<Int> = Set(),
   shown: Text = "",
   refusal: Text? = none,
+  // If it was refused, the last of these is the step that did it.
+  steps: List<Done> = [],
+}
+
+fn Trial.promise(edit self, number: Int) { @steps[@steps.size - 1].promises.push(number) }
+
+fn Trial.get_byte(edit self, at: Int) -> u8 {
+  @pages.add(at / 128)
+  if not @written.has(at) { @seen.push((at, @memory[at])) }
+  @memory[at]
 }
 
 fn Trial.get(edit self, place: Place) -> Int {
-  @pages.add(place.page)
-  for at in place.at()..place.at() + 8 {
-    if not @written.has(at) { @seen.push((at, @memory[at])) }
-  }
-
+  for at in place.at()..place.at() + 8 { _ = @get_byte(at) }
   Int.wrap(@memory.load_le64(place.at()))
 }
 
-fn Trial.set(edit self, place: Place, result: Int?) {
-  value = result else {
-    @refusal = "a result doesn't fit in 64 bits"
-    return
-  }
+fn Trial.set_byte(edit self, at: Int, byte: u8) {
+  @pages.add(at / 128)
+  @written.add(at)
+  @memory[at] = byte
+}
 
-  @pages.add(place.page)
-  for at in place.at()..place.at() + 8 { @written.add(at) }
-  @memory.store_le64(place.at(), u64.wrap(value))
+fn Trial.fit(edit self, result: i128) -> Int? {
+  if Int.of(result) is none { @refusal = "a result doesn't fit in 64 bits" }
+  Int.of(result)
+}
+
+fn Trial.store(edit self, place: Place, value: Int) {
+  for i, byte in u64.wrap(value).le_bytes() { @set_byte(place.at() + i, byte) }
+}
+
+fn Trial.set(edit self, place: Place, value: Int) {
+  @promise(value)
+  @store(place, value)
+}
+
+fn Trial.change(edit self, place: Place, sign: i128, amount: Int) {
+  @promise(amount)
+  before = @get(place)
+  if place == :across { @promise(before) }
+  if @fit(before + sign * amount) is some(value) { @store(place, value) }
+}
+
+fn Trial.product(edit self, left: Place, right: Place) -> Int? {
+  factor = i128(@get(left))
+  product = factor * @get(right)
+  @fit(product)
 }
 
 fn Trial.regions_read(self) -> List<Int> { @seen.map(((at, _)) => at / 64) }
+
+// The first step that doesn't pass in this try of an order, given the run that was committed.
+fn Trial.failed_step(self, committed: Trial) -> Int? {
+  for i, step in @steps {
+    is_refused = @refusal is not none and i == @steps.size - 1
+    if is_refused or step.promises != committed.steps[i].promises { return i }
+  }
+
+  none
+}
 
 fn Order.run(self, memory: Memory) -> Trial {
   var trial = Trial { memory }
   for step in @steps() {
     if trial.refusal is not none { break }
+    trial.steps.push(Done {})
     match step {
       :put(place, value) => trial.set(place, value)
       :carry(from, to) => {
@@ -112,13 +162,21 @@ fn Order.run(self, memory: Memory) -> Trial {
       }
       :add(from, to) => {
         amount = trial.get(from)
-        total = trial.get(to).checked_add(amount)
-        trial.set(to, total)
+        trial.change(to, 1, amount)
       }
-      :subtract(place, value) => {
-        left = trial.get(place).checked_sub(value)
-        trial.set(place, left)
+      :subtract(place, value) => trial.change(place, -1, value)
+      :multiply(place, factor, to) => if trial.product(place, factor) is some(value) {
+        trial.set(to, value)
       }
+      :subtract_product(place, factor, from) => if trial.product(place, factor) is some(amount) {
+        trial.change(from, -1, amount)
+      }
+      :read_byte(place) => {
+        byte = trial.get_byte(place.at())
+        trial.shown.add(" {Int(byte).hex(2)}")
+        trial.promise(byte)
+      }
+      :write_byte(place, value) => trial.set_byte(place.at(), u8(value))
       :need(place, least) => {
         found = trial.get(place)
         if found < least { trial.refusal = "{found} is less than {least}" }
@@ -275,18 +333,22 @@ fn Model.audit(edit self) {
 }
 
 fn Model.repair(edit self, is_after_crash: Bool) {
-  var dropped_writers = Map<Int, Int>(), drop_count = 0
+  var dropped_writers = Map<Int, Int>(), adjusted_count = 0, drop_count = 0
   @loaded.clear()
   for commit in copy @commits {
     @loaded.add_all(commit.trial.pages)
     order = commit.order else continue
     again = order.run(@saved)
-    (at, _) = commit.trial.seen.first_where(((at, byte)) => @saved[at] != byte) else {
+    wrong = commit.trial.seen.first_where(((at, byte)) => @saved[at] != byte)
+    if again.failed_step(commit.trial) is none {
       // A survivor does just what it was reported to do.
       expect again.refusal is none and again.shown == commit.trial.shown
+      if wrong is not none { adjusted_count += 1 }
       @saved = again.memory
       continue
     }
+
+    (at, _) = wrong else panic("only a wrong byte can get an order dropped")
 
     // The spec allows a drop for only these two causes.
     region = at / 64
@@ -306,8 +368,10 @@ fn Model.repair(edit self, is_after_crash: Bool) {
     for written in commit.trial.written { dropped_writers[written / 64] = commit.number }
   }
 
-  if drop_count > 0 or not is_after_crash {
-    @output.add("repaired: {@commits.size - drop_count} replayed, {drop_count} dropped\n")
+  if adjusted_count + drop_count > 0 or not is_after_crash {
+    replayed = @commits.size - adjusted_count - drop_count
+    adjusted = if adjusted_count > 0 { " {adjusted_count} adjusted," } else { "" }
+    @output.add("repaired: {replayed} replayed,{adjusted} {drop_count} dropped\n")
   }
 
   @memory = @saved
@@ -359,13 +423,14 @@ pub fn check_run(edit model: Model, crashes: Bool) {
   model.restart()
 }
 
-// `misread`, `mislead` and `settle` make drops, doubtful refusals and reentries common, which
-// single lines seldom would.
+// `misread`, `move_total`, `mislead` and `settle` make drops, adjustments, doubtful refusals and
+// reentries common, which single lines seldom would.
 pub type Event =
   | line(Line)
   | order(Order)
   | spread(Place, Order, Order)
   | misread(Place, to: Place, next: Order)
+  | move_total(Place, total: Place, with_it: Step, next: Order)
   | mislead(Place, to: Place, between: Line)
   | settle(reentered: Small, dismissed: Small)
   | restart(crashes: Bool)
@@ -378,6 +443,12 @@ pub fn Event.lines(self) -> List<Line> {
     :misread(place, to, next) => [
       :scribble(place),
       :order(Order { first: :add(place, to) }),
+      :order(next),
+    ]
+    :move_total(place, total, with_it, next) => [
+      :scribble(place),
+      :order(Order { first: :add(place, total) }),
+      :order(Order { first: :subtract(total, 1), second: with_it }),
       :order(next),
     ]
     :mislead(place, to, between) => [

@@ -2,7 +2,8 @@
 //
 // A transaction depends on nothing but the bytes that it read, and the log has those. If the clean
 // pages have the same bytes at its turn, its writes are right, and they're made again. If not, it
-// read stray bytes or something that a dropped transaction wrote, and it's dropped too.
+// read stray bytes or something that they changed, and its steps are tried again on the clean
+// pages. It's adjusted if they all pass, and otherwise it's dropped.
 //
 // This needs no record of what an audit found. So it gives the same answer if it's interrupted and
 // begun again, or if the process died before any audit ran.
@@ -12,12 +13,13 @@ import ./data_file { DataFile }
 import ./history { Checkpoint, Verdict, verdict, writes_of }
 import ./log { Contents, Dropped, Entry, LogDamaged, encoded, spells }
 import ./page { AuditFailed, PageNumber, region_size }
-import ./retry
+import ./retry { retry }
 
 pub type Replay {
   pub readonly clean: Cache = Cache.new(),
   pub readonly first_number: Size,
   pub readonly next_number: Size,
+  pub readonly adjusted: Size = 0,
   pub readonly dropped: List<Dropped> = [],
   // The latest dropped transaction to write each region. This only serves to explain a drop.
   dropped_writers: Map<RegionId, Size> = Map(),
@@ -115,7 +117,7 @@ fn still_holds(clean: Cache, seen: Patch) -> Bool {
   clean.region(seen.region)[seen.start..seen.start + seen.bytes.size] == seen.bytes
 }
 
-// Makes the entry's writes or drops it. The pages that it touched have to be loaded.
+// Replays, adjusts or drops the entry. The pages that it touched have to be loaded.
 fn Replay.step(edit self, entry: Entry) {
   spec is_next = entry.number == old @next_number
   claim if succeeds { @entries == old @entries + [entry] }
@@ -147,31 +149,20 @@ fn Replay.step(edit self, entry: Entry) {
 
   if entry.number != @next_number { fail LogDamaged {} }
 
-  // The steps below show that what it finds in the loaded pages holds of the whole checkpoint.
-  spec before = @clean
   if entry.reads.first_where(seen => not still_holds(@clean, seen)) is some(bad) {
-    shown = retry.shown_by(entry, @clean)
-    after = @dropped_writers.get(bad.region)
-    @dropped.push(Dropped {
-      number: entry.number,
-      order: entry.order,
-      region: bad.region,
-      after,
-      shown,
-    })
-
-    for write in entry.writes { @dropped_writers[write.region] = entry.number }
-    @outcome = proof_only(Verdict { ..@outcome, dropped: @outcome.dropped + [entry] })
-    prove every checkpoint: Checkpoint {
-      if checkpoint.includes(before.saved) { not checkpoint.has_bytes(before.writes, bad) }
-    }
-  } else {
-    prove every checkpoint: Checkpoint {
-      every seen in entry.reads {
-        if checkpoint.includes(before.saved) { checkpoint.has_bytes(before.writes, seen) }
+    match retry(entry, @clean) {
+      :adjusted(again) => {
+        if not @clean.apply(again.writes) { fail AuditFailed {} }
+        @adjusted += 1
+      }
+      :dropped(shown) => {
+        (region, after) = (bad.region, @dropped_writers.get(bad.region))
+        @dropped.push(Dropped { number: entry.number, order: entry.order, region, after, shown })
+        for write in entry.writes { @dropped_writers[write.region] = entry.number }
+        @outcome = proof_only(Verdict { ..@outcome, dropped: @outcome.dropped + [entry] })
       }
     }
-
+  } else {
     if not @clean.apply(entry.writes) { fail AuditFailed {} }
     @outcome = proof_only(Verdict { ..@outcome, kept: @outcome.kept + [entry] })
   }

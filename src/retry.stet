@@ -1,7 +1,7 @@
-// Runs the steps of a logged order that read a wrong byte.
+// Tries the steps of an order that read a wrong byte again, on the repaired pages.
 //
 // The log has an order's text and the bytes that it read, so it needn't record what each step did.
-// Giving the steps those same bytes makes the first run again.
+// Giving the steps those same bytes makes the first run again, to compare with the new one.
 import ./address { Patch, Span }
 import ./cache { Cache }
 import ./log { Entry, LogDamaged }
@@ -10,17 +10,30 @@ import ./script { Step }
 import ./steps { Effect, Refusal, effect_of }
 import ./transaction { Transaction }
 
-// Returns what the order showed, each value after a space. The pages that it touched have to be
-// loaded.
-pub fn shown_by(entry: Entry, clean: Cache) -> Text {
+// `shown` is what the first run's show and read steps gave, each after a space.
+pub type Retry = adjusted(Transaction) | dropped(shown: Text)
+
+// The pages that the entry touched have to be loaded.
+pub fn retry(entry: Entry, clean: Cache) -> Retry {
   order = script.parse_order(entry.order) catch _ { fail LogDamaged {} }
-  var first = Trial {}
+  var first = Trial {}, again = Trial {}, has_passed = true
   for step in order.steps {
-    if first.perform(step, clean, entry.reads) is none { fail LogDamaged {} }
+    was = first.perform(step, clean, entry.reads) else fail LogDamaged {}
+    has_passed = has_passed and again.perform(step, clean, []) is some(now) and passes(was, now)
   }
 
   if first.transaction.writes != entry.writes { fail LogDamaged {} }
-  first.shown
+  if has_passed { :adjusted(again.transaction) } else { :dropped(first.shown) }
+}
+
+// A changed number that lies across two regions has to be the same, or a carry could take the
+// difference into a region that no dropped order wrote.
+fn passes(was: Effect, now: Effect) -> Bool {
+  if was is :change(span, _, amount) and span.is_in_one_region() {
+    return now is :change(_, _, amount_now) and amount_now == amount
+  }
+
+  now == was
 }
 
 // A run of an order's steps, which changes no page.

@@ -140,7 +140,9 @@ fn Session.note_repairs(edit self) {
   for repair in @engine.take_repairs() {
     for part in repair.suspects { @output.add("suspect {part}\n") }
     for order in repair.dropped { @output.add("{describe(order)}\n") }
-    @output.add("repaired: {repair.replayed} replayed, {repair.dropped.size} dropped\n")
+    @output.add("repaired: {repair.replayed} replayed, ")
+    if repair.adjusted > 0 { @output.add("{repair.adjusted} adjusted, ") }
+    @output.add("{repair.dropped.size} dropped\n")
   }
 }
 

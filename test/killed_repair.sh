@@ -7,7 +7,8 @@ awk 'BEGIN {
   print "order prices: 0:0 = 3; 0:64 = 5"
   for (i = 0; i < 30000; i++) {
     if (i == 15000) print "scribble 0:0 ff"
-    print "order o" i ": " 1 + i % 2999 ":0 += 0:" (i % 7 == 0 ? 0 : 64)
+    total = 1 + i % 2999 ":0"
+    print "order o" i ": " total " += 0:" (i % 7 == 0 ? 0 : 64) (i % 5 == 0 ? "; show " total : "")
   }
   print "crash"
 }' | "$PROGRAM" run crashed > /dev/null
@@ -18,6 +19,7 @@ state() {
 }
 
 cp -R crashed calm
+"$PROGRAM" run calm < /dev/null 2> /dev/null | grep '^repaired: .* adjusted' > /dev/null
 state calm > expected
 grep -q 'read stray bytes in 0:0-63' expected
 grep -q 'wrote there' expected
