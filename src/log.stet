@@ -18,8 +18,8 @@ pub data Head {
   manifest: Manifest? = none,          // the data file, once `saved_pages` have been copied to it
 }
 
-// A transaction that a repair undid. `region` is where it first read a wrong byte, and `after` is
-// the dropped transaction that had written to that region, if one had.
+// A transaction that a repair undid. `region` has the wrong byte that's blamed, and `after` is the
+// dropped transaction that had written to that region, if one had.
 pub data Dropped {
   number: Size,
   order: Text,

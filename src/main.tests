@@ -392,22 +392,31 @@ test "an order is adjusted if each of its steps passes on the repaired pages" wi
   })
 }
 
-test "an order is dropped whole if any of its steps doesn't pass" with scenarios {
+const stray_price = "read stray bytes in 0:0-63"
+const changed_stock = "read 1:0-63 after 2 wrote there"
+const changed_takings = "read 2:0-63 after 2 wrote there"
+
+test "an order is dropped whole for its first step that doesn't pass" with scenarios {
   with_store(() => {
-    step = each(
-      "need 1:0 >= 11",
-      "2:0 += 11",
-      "show 1:0",
-      "read 1:0 1",
-      "3:8 = 1:0",
-      "3:8 += 1:0",
-      "3:8 -= 1:0",
-      "1:60 += 1",
+    (failing, cause) = each(
+      ("need 1:0 >= 11", changed_stock),
+      ("need 0:0 >= 1", stray_price),
+      ("need 1:0 >= 11; need 0:0 >= 1", changed_stock),
+      ("2:0 += 11", changed_takings),
+      ("show 1:0", "{changed_stock}; showed 14"),
+      ("read 1:0 1; show 0:0", "{changed_stock}; showed 0e 5"),
+      ("3:8 = 0:0 * 1:0", stray_price),
+      ("3:8 = 1:0 * 0:0", changed_stock),
+      ("1:0 += 0:0", stray_price),
+      ("1:0 -= 2:8 * 0:0", stray_price),
+      ("3:8 -= 1:0", changed_stock),
+      ("1:60 += 1", changed_stock),
     )
 
-    expect run(
-      "{overstocked}order sale: 3:0 += 1; {step}; 3:0 += 1\naudit\norder look: show 3:0"
-    ).stdout.ends_with("repaired: 1 replayed, 2 dropped\ncommitted 4 look: 0\n")
+    steps = "3:0 += 1; 1:0 -= 1; {failing}; 3:0 += 1"
+    expect run("{overstocked}order sale: {steps}\naudit\norder look: show 3:0").stdout.ends_with(
+      "dropped 3 sale: {steps}  # {cause}\nrepaired: 1 replayed, 2 dropped\ncommitted 4 look: 0\n"
+    )
   })
 }
 

@@ -75,7 +75,8 @@ fn Order.text(self) -> Text {
 }
 
 // A step that has run. `promises` are the numbers that have to be the same if it's to pass again.
-data Done { promises: List<Int> = [] }
+// `saw` has each byte that it read, with its address, even if the order had written it.
+data Done { promises: List<Int> = [], saw: List<(Int, u8)> = [] }
 
 // One run of an order, on its own copy of the memory.
 data Trial {
@@ -94,6 +95,7 @@ fn Trial.promise(edit self, number: Int) { @steps[@steps.size - 1].promises.push
 
 fn Trial.get_byte(edit self, at: Int) -> u8 {
   @pages.add(at / 128)
+  @steps[@steps.size - 1].saw.push((at, @memory[at]))
   if not @written.has(at) { @seen.push((at, @memory[at])) }
   @memory[at]
 }
@@ -339,16 +341,18 @@ fn Model.repair(edit self, is_after_crash: Bool) {
     @loaded.add_all(commit.trial.pages)
     order = commit.order else continue
     again = order.run(@saved)
-    wrong = commit.trial.seen.first_where(((at, byte)) => @saved[at] != byte)
-    if again.failed_step(commit.trial) is none {
+    read_wrong_byte = commit.trial.seen.any(((at, byte)) => @saved[at] != byte)
+    failed = again.failed_step(commit.trial) else {
       // A survivor does just what it was reported to do.
       expect again.refusal is none and again.shown == commit.trial.shown
-      if wrong is not none { adjusted_count += 1 }
+      if read_wrong_byte { adjusted_count += 1 }
       @saved = again.memory
       continue
     }
 
-    (at, _) = wrong else panic("only a wrong byte can get an order dropped")
+    expect read_wrong_byte
+    (was, now) = (commit.trial.steps[failed].saw, again.steps[failed].saw)
+    (at, _) = now.first_where(sight => not was.has(sight)) else panic("the step saw a wrong byte")
 
     // The spec allows a drop for only these two causes.
     region = at / 64

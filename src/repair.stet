@@ -149,14 +149,14 @@ fn Replay.step(edit self, entry: Entry) {
 
   if entry.number != @next_number { fail LogDamaged {} }
 
-  if entry.reads.first_where(seen => not still_holds(@clean, seen)) is some(bad) {
+  if not entry.reads.all(seen => still_holds(@clean, seen)) {
     match retry(entry, @clean) {
       :adjusted(again) => {
         if not @clean.apply(again.writes) { fail AuditFailed {} }
         @adjusted += 1
       }
-      :dropped(shown) => {
-        (region, after) = (bad.region, @dropped_writers.get(bad.region))
+      :dropped(region, shown) => {
+        after = @dropped_writers.get(region)
         @dropped.push(Dropped { number: entry.number, order: entry.order, region, after, shown })
         for write in entry.writes { @dropped_writers[write.region] = entry.number }
         @outcome = proof_only(Verdict { ..@outcome, dropped: @outcome.dropped + [entry] })

@@ -2,7 +2,7 @@
 //
 // The log has an order's text and the bytes that it read, so it needn't record what each step did.
 // Giving the steps those same bytes makes the first run again, to compare with the new one.
-import ./address { Patch, Span }
+import ./address { Patch, RegionId, Span }
 import ./cache { Cache }
 import ./log { Entry, LogDamaged }
 import ./page { region_size }
@@ -10,20 +10,23 @@ import ./script { Step }
 import ./steps { Effect, Refusal, effect_of }
 import ./transaction { Transaction }
 
-// `shown` is what the first run's show and read steps gave, each after a space.
-pub type Retry = adjusted(Transaction) | dropped(shown: Text)
+// `cause` is where the first step that didn't pass first saw a different byte. `shown` is what the
+// first run's show and read steps gave, each after a space.
+pub type Retry = adjusted(Transaction) | dropped(cause: RegionId, shown: Text)
 
 // The pages that the entry touched have to be loaded.
 pub fn retry(entry: Entry, clean: Cache) -> Retry {
   order = script.parse_order(entry.order) catch _ { fail LogDamaged {} }
-  var first = Trial {}, again = Trial {}, has_passed = true
+  var first = Trial {}, again = Trial {}, cause: RegionId? = none
   for step in order.steps {
     was = first.perform(step, clean, entry.reads) else fail LogDamaged {}
-    has_passed = has_passed and again.perform(step, clean, []) is some(now) and passes(was, now)
+    if cause is not none { continue }
+    if again.perform(step, clean, []) is some(now) and passes(was, now) { continue }
+    cause = first_difference(first.sights, again.sights)
   }
 
   if first.transaction.writes != entry.writes { fail LogDamaged {} }
-  if has_passed { :adjusted(again.transaction) } else { :dropped(first.shown) }
+  if cause is some(region) { :dropped(region, first.shown) } else { :adjusted(again.transaction) }
 }
 
 // A changed number that lies across two regions has to be the same, or a carry could take the
@@ -36,11 +39,30 @@ fn passes(was: Effect, now: Effect) -> Bool {
   now == was
 }
 
-// A run of an order's steps, which changes no page.
-type Trial { transaction: Transaction = Transaction.new(), shown: Text = "" }
+// What a step saw in one place, including any bytes that its order had written.
+data Sight { span: Span, bytes: List<u8> }
+
+// A step that's refused may stop reading early, so `now` can be the shorter.
+fn first_difference(was: [Sight], now: [Sight]) -> RegionId {
+  for i, sight in now {
+    for position, byte in sight.bytes {
+      if byte != was[i].bytes[position] { return sight.span.piece_at(position).0 }
+    }
+  }
+
+  panic("a step that sees the same bytes has the same effect")
+}
+
+// A run of an order's steps, which changes no page. `sights` are those of its latest step.
+type Trial {
+  transaction: Transaction = Transaction.new(),
+  shown: Text = "",
+  sights: List<Sight> = [],
+}
 
 // Returns none if the step would get the order refused.
 fn Trial.perform(edit self, step: Step, clean: Cache, logged: [Patch]) -> Effect? {
+  @sights.clear()
   effect = effect_of(step, span => @look(span, clean, logged)) catch Refusal(_) { return none }
   match effect {
     :nothing => {}
@@ -64,5 +86,6 @@ fn Trial.look(edit self, span: Span, clean: Cache, logged: [Patch]) -> List<u8> 
     bytes[position..position + seen.bytes.size].copy_from(seen.bytes)
   }
 
+  @sights.push(Sight { span, bytes })
   bytes
 }
