@@ -86,6 +86,18 @@ test "whatever fails, each reported line stands" with scenarios {
   })
 }
 
+test "whatever fails in a repair, it adjusts the same orders, each just once" with scenarios {
+  scenarios.run(main.main, autostart: false, () => {
+    // The reentry adds 0:0 to 1:0, which has had a stray amount. It and the next are adjusted.
+    check_under_faults(store_with_drops(3), [
+      :scribble(:second),
+      order(:add(:second, :far)),
+      :reenter(2),
+      order(:subtract(:far, 1)),
+    ])
+  })
+}
+
 type FewEvents = List<Event> where it.size <= 2
 
 test "whatever fails in a random script, each reported line stands" (

@@ -475,6 +475,14 @@ test "whatever fails, a repair after a crash ends the same way" with scenarios {
   })
 }
 
+test "whatever fails, a recovery adjusts each order once" with scenarios {
+  with_store(() => {
+    _ = run("{overstocked}order a: 1:0 -= 1\norder b: need 1:0 >= 9; 1:0 -= 2\ncrash")
+    check_survives_faults("run db")
+    expect run("order look: show 1:0").stdout.ends_with("committed 5 look: 7\n")
+  })
+}
+
 test "whatever fails, a dropped order is reentered exactly once" with scenarios {
   with_store(() => {
     _ = run(shop)
