@@ -491,6 +491,22 @@ test "just the influenced orders are dropped, and each line prints what the mode
   })
 }
 
+type FewOrders = List<Order> where it.size <= 8
+
+test "wherever a stray amount is added, later orders are adjusted or dropped as in the model" (
+  orders: FewOrders,
+  ends_in_crash: Bool,
+) with scenarios {
+  scenarios.run(main.main, autostart: false, () => {
+    total = each(Place.all)
+    var events: Events = [:misread(:farther, total, Order { first: :subtract(total, 1) })]
+    for order in orders { events.push(:order(order)) }
+
+    model = check_history(events, 3, ends_in_crash)
+    expect store_state() == model.state()
+  })
+}
+
 test "no command harms a store while one of its files is away" (events: Events, ends_in_crash: Bool)
     with scenarios {
   scenarios.run(main.main, autostart: false, () => {
