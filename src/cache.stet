@@ -75,6 +75,15 @@ pub spec fn Cache.has_bytes(self, seen: Patch) -> Bool {
   every i in 0..seen.bytes.size { @byte(seen.region, seen.start + i) == seen.bytes[i] }
 }
 
+pub spec fn Cache.holds_all(self, reads: [Patch]) -> Bool {
+  every seen in reads { @pages.has(seen.region.page) and @has_bytes(seen) }
+}
+
+// Whether any of these reads was of a byte in this region that the pages don't have there.
+pub spec fn Cache.is_misread(self, reads: [Patch], id: RegionId) -> Bool {
+  any seen in reads { seen.region == id and not @has_bytes(seen) }
+}
+
 // Makes all of the writes, or makes none and returns false if one is to a damaged region.
 pub fn Cache.apply(edit self, writes: [Patch]) -> Bool {
   claim result == every write in writes { (old self).is_sound_at(write.region) }

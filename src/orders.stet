@@ -85,7 +85,13 @@ fn Attempt.perform(edit self, edit engine: Engine, step: Step) {
   claim if (old engine).is_current(old @transaction) { engine.is_current(@transaction) }
   claim (old @transaction).reads.is_prefix_of(@transaction.reads) and has_every_read(@transaction)
 
-  match effect_of(step, span => engine.read(edit @transaction, span)) {
+  effect = effect_of(step, span => {
+    invariant if (old engine).is_current(old @transaction) { engine.is_current(@transaction) }
+
+    engine.read(edit @transaction, span)
+  })
+
+  match effect {
     :nothing => {}
     :show(value) => @shown.add(" {value}")
     :write(span, bytes) | :change(span, bytes, _) => engine.write(edit @transaction, span, bytes)

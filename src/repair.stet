@@ -25,22 +25,27 @@ pub type Replay {
   dropped_writers: Map<RegionId, Size> = Map(),
   // The orders from before the checkpoint that were reentered or dismissed.
   settled: Set<Size> = Set(),
-  // Only proofs have these: the entries that it has been given, and what it made of them.
+  // Only proofs have these: the entries that it has been given, the new try of each that it
+  // adjusted, and what it made of them.
   pub readonly entries: ProofOnly<List<Entry>> = proof_only([]),
-  pub readonly outcome: ProofOnly<Verdict> = proof_only(Verdict { kept: [], dropped: [] }),
+  pub readonly retries: ProofOnly<List<Entry?>> = proof_only([]),
+  pub readonly outcome: ProofOnly<Verdict> =
+    proof_only(Verdict { kept: [], adjusted: 0, dropped: [] }),
 }
   // No transaction is skipped, repeated or out of turn.
   claim @next_number == @first_number + @entries.size
   claim every i, entry in @entries { entry.number == @first_number + i }
 
-  // It keeps and drops just the right ones, whatever the pages that it hasn't loaded hold.
+  // Given those new tries, it keeps and drops just the right ones, whatever the pages that it
+  // hasn't loaded hold.
+  claim @retries.size == @entries.size
   claim every checkpoint: Checkpoint {
-    if checkpoint.includes(@clean.saved) { @outcome == verdict(checkpoint, @entries) }
+    if checkpoint.includes(@clean.saved) { @outcome == verdict(checkpoint, @entries, @retries) }
   }
 
   // The pages have had the kept ones' writes and nothing else, and each of the rest is reported.
   claim @clean.writes == writes_of(@outcome.kept) and @clean.scribbles.is_empty()
-  claim @dropped.size == @outcome.dropped.size
+  claim @adjusted == @outcome.adjusted and @dropped.size == @outcome.dropped.size
   claim every i, entry in @outcome.dropped {
     @dropped[i].number == entry.number and @dropped[i].order == entry.order
   }
@@ -70,7 +75,12 @@ pub fn replay(contents: Contents, file: DataFile) -> Replay {
     }
 
     entry = contents.next_entry(edit at)
-    for seen in entry.reads { replay.load(file, seen.region.page) }
+    for done, seen in entry.reads {
+      invariant every earlier in entry.reads[..done] { replay.clean.pages.has(earlier.region.page) }
+
+      replay.load(file, seen.region.page)
+    }
+
     for write in entry.writes { replay.load(file, write.region.page) }
     replay.step(entry)
   }
@@ -88,6 +98,8 @@ fn Replay.new(first_number: Size) -> Replay { Replay { first_number, next_number
 
 fn Replay.load(edit self, file: DataFile, number: PageNumber) {
   claim @entries == old @entries and @first_number == old @first_number
+  claim if succeeds { @clean.pages.has(number) }
+  claim every other, _ in (old @clean).pages { @clean.pages.has(other) }
 
   if not @clean.pages.has(number) { @clean.add(number, file.read(number)) }
 }
@@ -117,13 +129,32 @@ fn still_holds(clean: Cache, seen: Patch) -> Bool {
   clean.region(seen.region)[seen.start..seen.start + seen.bytes.size] == seen.bytes
 }
 
+// Whether the pages are what these writes make of those before.
+spec fn has_had(clean: Cache, before: Cache, writes: [Patch]) -> Bool {
+  every id: RegionId {
+    every at in 0..region_size {
+      clean.byte(id, at) == byte_after(writes, id, at, before.byte(id, at))
+    }
+  }
+}
+
+spec fn hits_damage(clean: Cache, writes: [Patch]) -> Bool {
+  any write in writes { not clean.is_sound_at(write.region) }
+}
+
 // Replays, adjusts or drops the entry. The pages that it touched have to be loaded.
 fn Replay.step(edit self, entry: Entry) {
+  proved require every seen in entry.reads { @clean.pages.has(seen.region.page) }
+
   spec is_next = entry.number == old @next_number
   claim if succeeds { @entries == old @entries + [entry] }
   claim @first_number == old @first_number
 
-  claim if is_next and read_wrong_byte(old @clean, entry) {
+  // It's tried again just if it read a wrong byte, and that try decides what becomes of it.
+  claim before retry(tried, clean) { tried == entry and identical(clean, old @clean) }
+  claim (retry called) == (is_next and read_wrong_byte(old @clean, entry))
+
+  claim if last retry returned :dropped(cause, shown) {
     succeeds
       and identical(@clean, old @clean)
       and @dropped.size == old @dropped.size + 1
@@ -131,39 +162,76 @@ fn Replay.step(edit self, entry: Entry) {
       and @dropped.last() is some(added)
       and added.number == entry.number
       and added.order == entry.order
+      and added.region == cause
+      and added.shown == shown
   } else {
     @dropped == old @dropped
   }
 
   claim if succeeds and not read_wrong_byte(old @clean, entry) {
-    every id: RegionId {
-      every at in 0..region_size {
-        @clean.byte(id, at) == byte_after(entry.writes, id, at, (old @clean).byte(id, at))
-      }
-    }
+    has_had(@clean, old @clean, entry.writes)
+  }
+
+  claim if succeeds and last retry returned :adjusted(again) {
+    has_had(@clean, old @clean, again.writes)
   }
 
   claim if fails {
-    not is_next or any write in entry.writes { not (old @clean).is_sound_at(write.region) }
+    not is_next
+      or retry failed _
+      or (last retry returned :adjusted(again) and hits_damage(old @clean, again.writes))
+      or (retry never called and hits_damage(old @clean, entry.writes))
   }
 
   if entry.number != @next_number { fail LogDamaged {} }
 
+  // The steps below show that what it finds in the loaded pages holds of the whole checkpoint.
+  spec before = @clean
   if not entry.reads.all(seen => still_holds(@clean, seen)) {
+    prove every checkpoint: Checkpoint {
+      if checkpoint.includes(before.saved) {
+        any seen in entry.reads { not checkpoint.has_bytes(before.writes, seen) }
+      }
+    }
+
     match retry(entry, @clean) {
       :adjusted(again) => {
+        spec kept = Entry { ..entry, reads: again.reads, writes: again.writes }
+        prove every checkpoint: Checkpoint {
+          every seen in entry.reads {
+            if checkpoint.includes(before.saved) {
+              before.has_bytes(seen) == checkpoint.has_bytes(before.writes, seen)
+            }
+          }
+        }
+
+        prove every checkpoint: Checkpoint {
+          if checkpoint.includes(before.saved) { checkpoint.allows(before.writes, entry, kept) }
+        }
+
         if not @clean.apply(again.writes) { fail AuditFailed {} }
         @adjusted += 1
+        @retries = proof_only(@retries + [some(kept)])
+        @outcome =
+          proof_only(Verdict { ..@outcome, kept: @outcome.kept + [kept], adjusted: @adjusted })
       }
       :dropped(region, shown) => {
         after = @dropped_writers.get(region)
         @dropped.push(Dropped { number: entry.number, order: entry.order, region, after, shown })
         for write in entry.writes { @dropped_writers[write.region] = entry.number }
+        @retries = proof_only(@retries + [none])
         @outcome = proof_only(Verdict { ..@outcome, dropped: @outcome.dropped + [entry] })
       }
     }
   } else {
+    prove every checkpoint: Checkpoint {
+      every seen in entry.reads {
+        if checkpoint.includes(before.saved) { checkpoint.has_bytes(before.writes, seen) }
+      }
+    }
+
     if not @clean.apply(entry.writes) { fail AuditFailed {} }
+    @retries = proof_only(@retries + [none])
     @outcome = proof_only(Verdict { ..@outcome, kept: @outcome.kept + [entry] })
   }
 

@@ -7,21 +7,51 @@ import ./cache { Cache }
 import ./log { Entry, LogDamaged }
 import ./page { region_size }
 import ./script { Step }
-import ./steps { Effect, Refusal, effect_of }
-import ./transaction { Transaction }
+import ./steps { Effect, Refusal, effect_of, is_changed }
+import ./transaction { Transaction, last_write, writes_alike }
+
+part proofs/retry
 
 // `cause` is where the first step that didn't pass first saw a different byte. `shown` is what the
 // first run's show and read steps gave, each after a space.
 pub type Retry = adjusted(Transaction) | dropped(cause: RegionId, shown: Text)
 
+// Whether two runs' writes only differ in regions where one of the logged reads is wrong.
+pub spec fn is_contained(clean: Cache, logged: [Patch], first: [Patch], again: [Patch]) -> Bool {
+  every id: RegionId {
+    clean.is_misread(logged, id) or writes_alike(first, again, id)
+  }
+}
+
 // The pages that the entry touched have to be loaded.
 pub fn retry(entry: Entry, clean: Cache) -> Retry {
+  // The new try reads the repaired pages.
+  claim if succeeds and result is :adjusted(again) { clean.holds_all(again.reads) }
+
+  // A difference never spreads to another region, where it could get a bystander dropped.
+  claim if succeeds and result is :adjusted(again) {
+    is_contained(clean, entry.reads, entry.writes, again.writes)
+  }
+
   order = script.parse_order(entry.order) catch _ { fail LogDamaged {} }
   var first = Trial {}, again = Trial {}, cause: RegionId? = none
   for step in order.steps {
+    invariant clean.holds_all(first.transaction.reads) and clean.holds_all(again.transaction.reads)
+    invariant if cause is none {
+      is_contained(clean, entry.reads, first.transaction.writes, again.transaction.writes)
+    }
+
+    spec first_before = first
     was = first.perform(step, clean, entry.reads) else fail LogDamaged {}
     if cause is not none { continue }
-    if again.perform(step, clean, []) is some(now) and passes(was, now) { continue }
+    spec again_before = again
+    if again.perform(step, clean, []) is some(now) and passes(was, now) {
+      proof stays_contained(
+        clean, entry.reads, step, first_before, first, was, again_before, again, now,
+      )
+      continue
+    }
+
     cause = first_difference(first.sights, again.sights)
   }
 
@@ -60,10 +90,53 @@ type Trial {
   sights: List<Sight> = [],
 }
 
+// Whether these are the span's bytes after the writes, in each region that wasn't misread.
+spec fn Sight.is_right(self, writes: [Patch], clean: Cache, logged: [Patch]) -> Bool {
+  @bytes.size == @span.size and every id: RegionId {
+    every at in 0..region_size {
+      if @span.position_of(id, at) is some(position) and not clean.is_misread(logged, id) {
+        @bytes[position] == (last_write(writes, id, at) else clean.byte(id, at))
+      }
+    }
+  }
+}
+
+spec fn Trial.has_done(
+  self,
+  before: Trial,
+  step: Step,
+  effect: Effect,
+  clean: Cache,
+  logged: [Patch],
+) -> Bool {
+  match effect {
+    :nothing | :show(_) => @transaction.writes == before.transaction.writes
+    :write(span, bytes) => @transaction.has_written(before.transaction, span, bytes)
+    :change(span, bytes, amount) => @transaction.has_written(before.transaction, span, bytes)
+      and step is :assign(target, operator, _)
+      and target == span
+      and @sights.last() is some(sight)
+      and sight.span == span
+      and sight.is_right(before.transaction.writes, clean, logged)
+      and is_changed(sight.bytes, operator, amount, bytes)
+  }
+}
+
 // Returns none if the step would get the order refused.
 fn Trial.perform(edit self, step: Step, clean: Cache, logged: [Patch]) -> Effect? {
+  proved require clean.holds_all(@transaction.reads)
+  claim clean.holds_all(@transaction.reads)
+  claim if succeeds and result is some(effect) { @has_done(old self, step, effect, clean, logged) }
+
   @sights.clear()
-  effect = effect_of(step, span => @look(span, clean, logged)) catch Refusal(_) { return none }
+  effect = effect_of(step, span => {
+    invariant @transaction.only_read(old @transaction, clean) and @shown == old @shown
+
+    @look(span, clean, logged)
+  }) catch Refusal(_) {
+    return none
+  }
+
   match effect {
     :nothing => {}
     :show(value) => @shown.add(" {value}")
@@ -76,9 +149,21 @@ fn Trial.perform(edit self, step: Step, clean: Cache, logged: [Patch]) -> Effect
 // Any run of an order notes the same reads in the same order, apart from their bytes. Each that
 // `logged` has is given the bytes from there, in place of the page's.
 fn Trial.look(edit self, span: Span, clean: Cache, logged: [Patch]) -> List<u8> {
+  claim @transaction.only_read(old @transaction, clean) and @shown == old @shown
+  claim if succeeds and clean.holds_all((old @transaction).reads) {
+    @sights.last() is some(sight)
+      and sight.span == span
+      and sight.bytes == result
+      and sight.is_right(@transaction.writes, clean, logged)
+  }
+
   earlier = @transaction.reads.size
   var bytes = @transaction.read(clean, span)
   for i in earlier..@transaction.reads.size {
+    invariant if clean.holds_all((old @transaction).reads) {
+      Sight { span, bytes }.is_right(@transaction.writes, clean, logged)
+    }
+
     seen = logged.get(i) else break
     if not seen.has_place_of(@transaction.reads[i]) { fail LogDamaged {} }
 

@@ -1,7 +1,7 @@
 // Works out what one step of an order does, from the bytes that it reads.
 import codec
 import ./address { Span }
-import ./script { Step, Value }
+import ./script { Operator, Step, Value, number_size }
 
 pub type Refusal { pub readonly reason: Text }
 
@@ -35,6 +35,13 @@ pub fn effect_of<E>(step: Step, look: fn(Span) -> List<u8> fails E) -> Effect {
     :read_bytes(span) => :show(codec.hex(look(span)))
     :write_bytes(span, bytes) => :write(span, bytes)
   }
+}
+
+// Whether `+=` or `-=` of this amount turns the one number into the other.
+pub spec fn is_changed(before: [u8], operator: Operator, amount: Int, after: [u8]) -> Bool {
+  before.size == number_size
+    and Int.of(number_in(before) + if operator is :add { amount } else { -amount }) is some(number)
+    and after == u64.wrap(number).le_bytes()[..]
 }
 
 fn in_range(result: Int?) -> Int {

@@ -29,6 +29,10 @@ pub spec fn last_write(writes: [Patch], id: RegionId, at: Int) -> u8? {
   last_write(writes[..writes.size - 1], id, at)
 }
 
+pub spec fn writes_alike(first: [Patch], second: [Patch], id: RegionId) -> Bool {
+  every at in 0..region_size { last_write(first, id, at) == last_write(second, id, at) }
+}
+
 pub fn Transaction.new() -> Transaction { Transaction {} }
 
 // Whether a byte is the one that the transaction wrote there, or else one that it has noted as

@@ -10,9 +10,9 @@ pub proof fn repair_keeps_the_rules(engine: Engine, replay: repair.Replay, saved
   spec kept = replay.outcome.kept
   spec dropped = replay.outcome.dropped
 
-  // Each committed transaction is either kept or listed, and not both.
+  // Each committed transaction is either kept (replayed or adjusted) or listed, and not both.
   claim every entry in engine.writer.entries {
-    kept.has(entry)
+    is_among(kept, entry)
       != any order in replay.dropped { order.number == entry.number and order.order == entry.order }
   }
 
@@ -32,9 +32,14 @@ pub proof fn repair_keeps_the_rules(engine: Engine, replay: repair.Replay, saved
   // ...since none of those read a byte that it wouldn't have then.
   claim is_faithful(saved, kept, [])
 
-  only_the_tainted_are_dropped(saved, engine.writer.entries, engine.cache.scribbles)
-  each_has_one_verdict(saved, engine.writer.entries, engine.checkpoint_number)
-  the_kept_are_faithful(saved, engine.writer.entries)
+  only_the_tainted_are_dropped(saved, replay.entries, replay.retries, engine.cache.scribbles)
+  each_has_one_verdict(saved, replay.entries, replay.retries, engine.checkpoint_number)
+  the_kept_are_faithful(saved, replay.entries, replay.retries)
+}
+
+// Whether the entry, or a new try of it, is one of these.
+spec fn is_among(kept: [Entry], entry: Entry) -> Bool {
+  any other in kept { other.number == entry.number and other.order == entry.order }
 }
 
 spec fn has_written(entries: [Entry], id: RegionId) -> Bool {
@@ -51,40 +56,67 @@ spec fn only_tainted(dropped: [Entry], scribbles: [Scribble]) -> Bool {
   }
 }
 
-proof fn only_the_tainted_are_dropped(saved: Checkpoint, entries: [Entry], scribbles: [Scribble]) {
-  require is_faithful(saved, entries, scribbles)
-  claim only_tainted(verdict(saved, entries).dropped, scribbles)
+proof fn only_the_tainted_are_dropped(
+  saved: Checkpoint,
+  entries: [Entry],
+  retries: [Entry?],
+  scribbles: [Scribble],
+) {
+  require retries.size == entries.size and is_faithful(saved, entries, scribbles)
+  claim only_tainted(verdict(saved, entries, retries).dropped, scribbles)
 
   if entries.last() is some(last) {
-    earlier = entries[..entries.size - 1]
-    before = verdict(saved, earlier)
-    only_the_tainted_are_dropped(saved, earlier, scribbles)
+    (earlier, tried) = (entries[..entries.size - 1], retries[..retries.size - 1])
+    before = verdict(saved, earlier, tried)
+    only_the_tainted_are_dropped(saved, earlier, tried, scribbles)
     prove every seen in last.reads {
       is_scribbled(scribbles, seen.region)
         or has_written(before.dropped, seen.region)
         or saved.has_bytes(writes_of(before.kept), seen)
     } by {
-      drops_only_change_what_they_wrote(saved, earlier, seen.region)
+      only_tainted_regions_change(saved, earlier, tried, scribbles, seen.region)
     }
   }
 }
 
-proof fn drops_only_change_what_they_wrote(saved: Checkpoint, entries: [Entry], id: RegionId) {
-  claim has_written(verdict(saved, entries).dropped, id) or every at in 0..region_size {
-    saved.byte(writes_of(entries), id, at)
-      == saved.byte(writes_of(verdict(saved, entries).kept), id, at)
-  }
+// An adjusted transaction only changes a region that it misread, which was tainted already.
+proof fn only_tainted_regions_change(
+  saved: Checkpoint,
+  entries: [Entry],
+  retries: [Entry?],
+  scribbles: [Scribble],
+  id: RegionId,
+) {
+  require retries.size == entries.size and is_faithful(saved, entries, scribbles)
 
-  if entries.size > 0 {
-    drops_only_change_what_they_wrote(saved, entries[..entries.size - 1], id)
+  spec outcome = verdict(saved, entries, retries)
+  claim is_scribbled(scribbles, id)
+    or has_written(outcome.dropped, id)
+    or every at in 0..region_size {
+      saved.byte(writes_of(entries), id, at) == saved.byte(writes_of(outcome.kept), id, at)
+    }
+
+  if entries.last() is some(last) {
+    (earlier, tried) = (entries[..entries.size - 1], retries[..retries.size - 1])
+    before = verdict(saved, earlier, tried)
+    only_tainted_regions_change(saved, earlier, tried, scribbles, id)
+    prove is_scribbled(scribbles, id)
+      or has_written(before.dropped, id)
+      or not saved.is_misread(writes_of(before.kept), last.reads, id)
   }
 }
 
-proof fn each_has_one_verdict(saved: Checkpoint, entries: [Entry], first_number: Int) {
+proof fn each_has_one_verdict(
+  saved: Checkpoint,
+  entries: [Entry],
+  retries: [Entry?],
+  first_number: Int,
+) {
+  require retries.size == entries.size
   require every i, entry in entries { entry.number == first_number + i }
 
-  spec outcome = verdict(saved, entries)
-  claim every entry in entries { outcome.kept.has(entry) or outcome.dropped.has(entry) }
+  spec outcome = verdict(saved, entries, retries)
+  claim every entry in entries { is_among(outcome.kept, entry) or outcome.dropped.has(entry) }
   claim every entry in outcome.kept { entry.number < first_number + entries.size }
   claim every entry in outcome.dropped {
     entry.number < first_number + entries.size
@@ -92,12 +124,20 @@ proof fn each_has_one_verdict(saved: Checkpoint, entries: [Entry], first_number:
   }
 
   if entries.size > 0 {
-    each_has_one_verdict(saved, entries[..entries.size - 1], first_number)
+    each_has_one_verdict(
+      saved,
+      entries[..entries.size - 1],
+      retries[..retries.size - 1],
+      first_number,
+    )
   }
 }
 
-proof fn the_kept_are_faithful(saved: Checkpoint, entries: [Entry]) {
-  claim is_faithful(saved, verdict(saved, entries).kept, [])
+proof fn the_kept_are_faithful(saved: Checkpoint, entries: [Entry], retries: [Entry?]) {
+  require retries.size == entries.size
+  claim is_faithful(saved, verdict(saved, entries, retries).kept, [])
 
-  if entries.size > 0 { the_kept_are_faithful(saved, entries[..entries.size - 1]) }
+  if entries.size > 0 {
+    the_kept_are_faithful(saved, entries[..entries.size - 1], retries[..retries.size - 1])
+  }
 }
