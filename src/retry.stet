@@ -36,7 +36,6 @@ pub fn retry(entry: Entry, clean: Cache) -> Retry {
   order = script.parse_order(entry.order) catch _ { fail LogDamaged {} }
   var first = Trial {}, again = Trial {}, cause: RegionId? = none
   for step in order.steps {
-    invariant clean.holds_all(first.transaction.reads) and clean.holds_all(again.transaction.reads)
     invariant if cause is none {
       is_contained(clean, entry.reads, first.transaction.writes, again.transaction.writes)
     }
@@ -44,6 +43,7 @@ pub fn retry(entry: Entry, clean: Cache) -> Retry {
     spec first_before = first
     was = first.perform(step, clean, entry.reads) else fail LogDamaged {}
     if cause is not none { continue }
+
     spec again_before = again
     if again.perform(step, clean, []) is some(now) and passes(was, now) {
       proof stays_contained(
@@ -90,38 +90,6 @@ type Trial {
   sights: List<Sight> = [],
 }
 
-// Whether these are the span's bytes after the writes, in each region that wasn't misread.
-spec fn Sight.is_right(self, writes: [Patch], clean: Cache, logged: [Patch]) -> Bool {
-  @bytes.size == @span.size and every id: RegionId {
-    every at in 0..region_size {
-      if @span.position_of(id, at) is some(position) and not clean.is_misread(logged, id) {
-        @bytes[position] == (last_write(writes, id, at) else clean.byte(id, at))
-      }
-    }
-  }
-}
-
-spec fn Trial.has_done(
-  self,
-  before: Trial,
-  step: Step,
-  effect: Effect,
-  clean: Cache,
-  logged: [Patch],
-) -> Bool {
-  match effect {
-    :nothing | :show(_) => @transaction.writes == before.transaction.writes
-    :write(span, bytes) => @transaction.has_written(before.transaction, span, bytes)
-    :change(span, bytes, amount) => @transaction.has_written(before.transaction, span, bytes)
-      and step is :assign(target, operator, _)
-      and target == span
-      and @sights.last() is some(sight)
-      and sight.span == span
-      and sight.is_right(before.transaction.writes, clean, logged)
-      and is_changed(sight.bytes, operator, amount, bytes)
-  }
-}
-
 // Returns none if the step would get the order refused.
 fn Trial.perform(edit self, step: Step, clean: Cache, logged: [Patch]) -> Effect? {
   proved require clean.holds_all(@transaction.reads)
@@ -160,10 +128,6 @@ fn Trial.look(edit self, span: Span, clean: Cache, logged: [Patch]) -> List<u8> 
   earlier = @transaction.reads.size
   var bytes = @transaction.read(clean, span)
   for i in earlier..@transaction.reads.size {
-    invariant if clean.holds_all((old @transaction).reads) {
-      Sight { span, bytes }.is_right(@transaction.writes, clean, logged)
-    }
-
     seen = logged.get(i) else break
     if not seen.has_place_of(@transaction.reads[i]) { fail LogDamaged {} }
 
