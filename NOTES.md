@@ -1,7 +1,10 @@
 # Notes
 
 ## Open questions
-None.
+- **What if an `if` comes out the other way in a repair?** The ticket doesn't say. The order is
+  dropped if that changes which steps run, even if those are only `need` and `if` steps. Giving or
+  taking back the extra without a word would change what the customer got, and could get an order
+  dropped that rule 3 protects. A last `if` has no steps to skip, so it may come out either way.
 
 ## Rules that must always hold
 1. A page that fails its audit never reaches the data file.
@@ -18,15 +21,19 @@ None.
 8. No part of a line that was cut short is ever run.
 9. No recovery discards any of the log without a warning, even if it's killed.
 10. A repair that's killed and begun again adjusts the same orders, each just once.
+11. A false `if` never undoes the steps before it, and no step after it has any effect, in a repair too.
 
 ## Other rules
 - An order that read no wrong byte is replayed: one that read the region before the scribble, read
   only its good bytes or only wrote to it. A byte is wrong if the repaired history, with the adjusted
   orders' new writes, doesn't have it there.
 - An order that read a wrong byte is tried again at its own turn, by every repair and recovery. It's
-  adjusted if no step gets it refused, `show` and `read` give the same, `=` stores the same number,
-  and `+=` and `-=` add or take the same amount. The number that those two change may differ, unless
-  it lies across two regions. Otherwise the order is dropped whole.
+  adjusted if the same steps run, none gets it refused, `show` and `read` give the same, `=` stores the
+  same number, and `+=` and `-=` add or take the same amount. The number that those two change may
+  differ, unless it lies across two regions. Otherwise the order is dropped whole.
+- What an `if` compares counts as read, even if it's false. A skipped step reads and writes nothing, so
+  it never sets off a repair or gets an order dropped. A dropped order is listed with all its steps,
+  and a reentry decides each `if` afresh.
 - An adjusted order keeps its number and gets no line. If it was a reentry, its old number stays off
   the list. The `repaired` line counts adjusted orders only if there are any.
 - A crash before an audit still traces the scribble. A recovery at the start of `run` prints its
@@ -51,10 +58,10 @@ None.
   differently, even one that the order wrote itself. A step reads from left to right, but `+=` and
   `-=` read the number that they change last. If dropped orders of the same repair had written to that
   region it names the latest, even if the byte itself was a stray one. It never names an adjusted one.
-- If a dropped order had `show` or `read` steps, its line ends with `; showed` and the values from its
+- If a dropped order ran `show` or `read` steps, its line ends with `; showed` and the values from its
   `committed` line. One that an older program had already listed keeps the line that it had.
-- An order is refused if a `need` fails, a result overflows or it names a page that isn't there. It
-  takes no number and isn't logged, so it's never listed.
+- An order is refused if a `need` fails, a result overflows or a step that's reached names a page that
+  isn't there. It takes no number and isn't logged, so it's never listed.
 - The check before a refusal leaves out a page's trailer, and a region where the order only wrote or
   read back its own bytes. But a repair that it sets off reports all the damage in memory.
 - A reentered order runs on today's pages under a new number. If it's refused, it stays listed.
