@@ -385,6 +385,9 @@ test "an order is adjusted if each of its steps passes on the repaired pages" wi
       ("1:0 += 1; read 1:1 7", "1:0", 11),
       ("1:0 += 1; write 1:0 07; show 1:0", "1:0", 7),
       ("need 0:0 >= 0; 3:60 += 1", "3:60", 1),
+      ("if 1:0 >= 10; 1:0 -= 10", "1:0", 0),
+      ("1:0 -= 1; if 1:0 >= 15; 1:0 -= 5; show 1:0", "1:0", 9),
+      ("1:0 -= 1; if 0 >= 1; need 0 >= 1; 3:0 = 0:0; 9:0 = 1", "1:0", 9),
     )
 
     expect run("{overstocked}order sale: {steps}\naudit\norder look: show {look}").stdout
@@ -411,6 +414,11 @@ test "an order is dropped whole for its first step that doesn't pass" with scena
       ("1:0 -= 2:8 * 0:0", stray_price),
       ("3:8 -= 1:0", changed_stock),
       ("1:60 += 1", changed_stock),
+      ("if 1:0 >= 10", changed_stock),
+      ("if 0:0 >= 1; show 2:8", "{stray_price}; showed 3"),
+      ("if 0 >= 0:0; show 2:8; 9:0 = 1", stray_price),
+      ("if 0:0 >= 0; 3:8 = 1:0", changed_stock),
+      ("show 1:0; if 0 >= 1; show 0:0; need 0 >= 1", "{changed_stock}; showed 14"),
     )
 
     steps = "3:0 += 1; 1:0 -= 1; {failing}; 3:0 += 1"

@@ -44,7 +44,7 @@ pub fn run(edit engine: Engine, order: Order, settles: Size?) -> Outcome {
   }
 }
 
-// `refusal` says why the steps stopped early, if they did.
+// `refusal` says why the order can't commit, if it can't.
 type Attempt {
   transaction: Transaction = Transaction.new(),
   shown: Text = "",
@@ -67,7 +67,7 @@ fn try_steps(edit engine: Engine, steps: [Step]) -> Attempt {
 
   var attempt = Attempt {}
   for step in steps {
-    attempt.perform(edit engine, step) catch e {
+    goes_on = attempt.perform(edit engine, step) catch e {
       attempt.refusal = match e {
         Refusal(refusal) => refusal.reason
         NoSuchPage(missing) => "there's no page {missing.number}"
@@ -76,12 +76,15 @@ fn try_steps(edit engine: Engine, steps: [Step]) -> Attempt {
 
       break
     }
+
+    if not goes_on { break }
   }
 
   attempt
 }
 
-fn Attempt.perform(edit self, edit engine: Engine, step: Step) {
+// Returns false if the order ends with this step.
+fn Attempt.perform(edit self, edit engine: Engine, step: Step) -> Bool {
   claim if (old engine).is_current(old @transaction) { engine.is_current(@transaction) }
   claim (old @transaction).reads.is_prefix_of(@transaction.reads) and has_every_read(@transaction)
 
@@ -93,7 +96,10 @@ fn Attempt.perform(edit self, edit engine: Engine, step: Step) {
 
   match effect {
     :nothing => {}
+    :stop => return false
     :show(value) => @shown.add(" {value}")
     :write(span, bytes) | :change(span, bytes, _) => engine.write(edit @transaction, span, bytes)
   }
+
+  true
 }

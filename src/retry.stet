@@ -42,17 +42,18 @@ pub fn retry(entry: Entry, clean: Cache) -> Retry {
 
     spec first_before = first
     was = first.perform(step, clean, entry.reads) else fail LogDamaged {}
-    if cause is not none { continue }
-
-    spec again_before = again
-    if again.perform(step, clean, []) is some(now) and passes(was, now) {
-      proof stays_contained(
-        clean, entry.reads, step, first_before, first, was, again_before, again, now,
-      )
-      continue
+    if cause is none {
+      spec again_before = again
+      if again.perform(step, clean, []) is some(now) and passes(was, now) {
+        proof stays_contained(
+          clean, entry.reads, step, first_before, first, was, again_before, again, now,
+        )
+      } else {
+        cause = first_difference(first.sights, again.sights)
+      }
     }
 
-    cause = first_difference(first.sights, again.sights)
+    if was is :stop { break }
   }
 
   if first.transaction.writes != entry.writes { fail LogDamaged {} }
@@ -106,7 +107,7 @@ fn Trial.perform(edit self, step: Step, clean: Cache, logged: [Patch]) -> Effect
   }
 
   match effect {
-    :nothing => {}
+    :nothing | :stop => {}
     :show(value) => @shown.add(" {value}")
     :write(span, bytes) | :change(span, bytes, _) => @transaction.write(span, bytes)
   }

@@ -20,6 +20,7 @@ pub data Order { name: Text, steps: List<Step>, text: Text }
 pub type Step =
   | assign(Span, Operator, factors: List<Value>)
   | need(Value, at_least: Value)
+  | only_if(Value, at_least: Value)
   | show(Span)
   | read_bytes(Span)
   | write_bytes(Span, List<u8>)
@@ -32,7 +33,7 @@ pub table SyntaxError | message: LogLine {
   not_utf8            | "it isn't UTF-8"
   unknown_line        | "expected order, reenter N, dismiss N, scribble PLACE HEX, audit, checkpoint or crash"
   bad_name            | "expected order NAME: STEP; STEP; ..."
-  unknown_step        | "a step is PLACE = VALUE (or += or -=), need, show, read or write"
+  unknown_step        | "a step is PLACE = VALUE (or += or -=), need, if, show, read or write"
   bad_place           | "expected a place, as PAGE:OFFSET"
   bad_number          | "expected a whole number that fits in 64 bits"
   bad_order_number    | "expected the number of a dropped order"
@@ -85,6 +86,7 @@ pub fn parse_order(text: Str) -> Order {
 fn parse_step(words: [Str]) -> Step {
   match words {
     ["need", value, ">=", least] => :need(parse_value(value), parse_value(least))
+    ["if", value, ">=", least] => :only_if(parse_value(value), parse_value(least))
     ["show", place] => :show(parse_span(place, number_size))
     ["read", place, size] => :read_bytes(parse_span(place, parse_number(size)))
     ["write", place, hex] => {

@@ -13,6 +13,12 @@ test "each kind of step is read" {
   expect parse_line("  order\t{text}  # a note") == :order(Order { name: "ann", steps, text })
 }
 
+expect parse_line("order if: if -1 >= 1:8") == :order(Order {
+  name: "if",
+  steps: [:only_if(:constant(-1), :stored(span(1, 8, 8)))],
+  text: "if: if -1 >= 1:8",
+})
+
 expect parse_line("scribble 2:63 00Ff") == :scribble(2, 63, [0, 0xff])
 expect parse_line("audit") == :audit
 expect parse_line("checkpoint") == :checkpoint
@@ -35,6 +41,12 @@ test error_in {
   "order a: 0:0 ="                     => :unknown_step
   "order a: 0:0 = 1 + 2"               => :unknown_step
   "order a: 0:0 = 1 *"                 => :unknown_step
+  "order a: if"                        => :unknown_step
+  "order a: if 0:0 > 1"                => :unknown_step
+  "order a: if 0:0 >= 1 * 2"           => :unknown_step
+  "order a: if 0 >= 1;"                => :unknown_step
+  "order a: if 0 >= x"                 => :bad_number
+  "order a: if 0 >= 1; show 0:3833"    => :outside_page
   "order a: show 12"                   => :bad_place
   "order a: show 0:-8"                 => :bad_place
   "order a: show 4294967296:0"         => :bad_place

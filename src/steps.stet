@@ -7,6 +7,8 @@ pub type Refusal { pub readonly reason: Text }
 
 pub type Effect =
   | nothing
+  // What a false `if` does. The steps before it stand, and the rest are skipped.
+  | stop
   | show(Text)
   | write(Span, List<u8>)
   // What `+=` or `-=` does. The bytes are the number that it leaves.
@@ -30,6 +32,10 @@ pub fn effect_of<E>(step: Step, look: fn(Span) -> List<u8> fails E) -> Effect {
       least = evaluate(at_least, look)
       if found < least { fail Refusal { reason: "{found} is less than {least}" } }
       :nothing
+    }
+    :only_if(value, at_least) => {
+      found = evaluate(value, look)
+      if found < evaluate(at_least, look) { :stop } else { :nothing }
     }
     :show(span) => :show("{number_in(look(span))}")
     :read_bytes(span) => :show(codec.hex(look(span)))

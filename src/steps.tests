@@ -10,6 +10,7 @@ fn pages_read(text: Str) -> List<u32> {
 }
 
 expect pages_read("need 1:0 >= 2:0") == [1, 2]
+expect pages_read("if 1:0 >= 2:0") == [1, 2]
 expect pages_read("1:0 = 2:0 * 0 * 3:0") == [2, 3]
 expect pages_read("1:0 -= 2:0 * 0 * 3:0") == [2, 3, 1]
 

@@ -22,7 +22,7 @@ spec fn Trial.has_done(
   logged: [Patch],
 ) -> Bool {
   match effect {
-    :nothing | :show(_) => @transaction.writes == before.transaction.writes
+    :nothing | :stop | :show(_) => @transaction.writes == before.transaction.writes
     :write(span, bytes) => @transaction.has_written(before.transaction, span, bytes)
     :change(span, bytes, amount) => @transaction.has_written(before.transaction, span, bytes)
       and step is :assign(target, operator, _)

@@ -1,0 +1,98 @@
+// A day at a tea stall, through the real main. 0:0 is the price of tea, 1:0 its stock and 1:64 the
+// biscuits. Page 2 has the bills, and 3:0 the takings.
+import server/scenarios { CommandResult, run_command }
+import ./main
+
+fn run(script: Str) -> CommandResult { run_command("run stall", input: "{script}\n") }
+fn printed(lines: Str) -> CommandResult { CommandResult { stdout: "{lines}\n" } }
+
+const unknown_step = "a step is PLACE = VALUE (or += or -=), need, if, show, read or write"
+
+test "a false if ends its order, and the steps before it stand" with scenarios {
+  scenarios.run(main.main, autostart: false, () => {
+    expect run_command("create stall") == CommandResult {}
+
+    biscuits = """
+      order open: 0:0 = 250; 1:0 = 3; 1:64 = 2
+      order ann: need 1:0 >= 1; 1:0 -= 1; 3:0 += 0:0; show 1:0; if 1:64 >= 1; 1:64 -= 1; show 1:64
+      order bo: need 1:0 >= 1; 1:0 -= 1; 3:0 += 0:0; show 1:0; if 1:64 >= 1; 1:64 -= 1; show 1:64
+      order cy: need 1:0 >= 1; 1:0 -= 1; 3:0 += 0:0; show 1:0; if 1:64 >= 1; 1:64 -= 1; show 1:64
+      order dee: need 1:0 >= 1; 1:0 -= 1; 3:0 += 0:0; show 1:0; if 1:64 >= 1; 1:64 -= 1; show 1:64
+      """
+    after_biscuits = """
+      committed 1 open
+      committed 2 ann: 2 1
+      committed 3 bo: 1 0
+      committed 4 cy: 0
+      refused dee: 0 is less than 1
+      """
+    expect run(biscuits) == printed(after_biscuits)
+
+    discounts = """
+      order three: 2:0 = 0:0 * 3; show 2:0; if 2:0 >= 1000; 2:0 -= 100; show 2:0; if 2:0 >= 2000; 2:0 -= 300; read 2:0 2
+      order four: 2:8 = 0:0 * 4; show 2:8; if 2:8 >= 1000; 2:8 -= 100; show 2:8; if 2:8 >= 2000; 2:8 -= 300; read 2:8 2
+      order eight: 2:16 = 0:0 * 8; show 2:16; if 2:16 >= 1000; 2:16 -= 100; show 2:16; if 2:16 >= 2000; 2:16 -= 300; read 2:16 2
+      order ten: 2:24 = 0:0 * 10; show 2:24; if 2:24 >= 1000; 2:24 -= 100; show 2:24; if 2:24 >= 2000; 2:24 -= 300; read 2:24 2
+      """
+    after_discounts = """
+      committed 5 three: 750
+      committed 6 four: 1000 900
+      committed 7 eight: 2000 1900
+      committed 8 ten: 2500 2400 3408
+      """
+    expect run(discounts) == printed(after_discounts)
+
+    positions = """
+      order if: if -1 >= 0; 4:0 = 1; show 4:0
+      order last: 4:8 = -5; if 4:8 >= 0
+      order skip: 4:16 = 7; if 4:8 >= 4:16; need 0 >= 1; 4:16 += 9223372036854775807; 999:0 = 1; if 999:0 >= 0
+      order away: 4:24 = 1; if 999:0 >= 0
+      order short: 4:24 = 2; if 4:16 >= 4:8; need 1:0 >= 1
+      order early: need 1:0 >= 1; if 0 >= 1
+      """
+    after_positions = """
+      committed 9 if
+      committed 10 last
+      committed 11 skip
+      refused away: there's no page 999
+      refused short: 0 is less than 1
+      refused early: 0 is less than 1
+      """
+    expect run(positions) == printed(after_positions)
+
+    crash = """
+      order van: 1:0 += 2; 1:64 += 1
+      order eve: need 1:0 >= 1; 1:0 -= 1; 3:0 += 0:0; show 1:0; if 1:64 >= 1; 1:64 -= 1; show 1:64
+      order fay: need 1:0 >= 1; 1:0 -= 1; 3:0 += 0:0; show 1:0; if 1:64 >= 1; 1:64 -= 1; show 1:64
+      crash
+      """
+    after_crash = """
+      committed 12 van
+      committed 13 eve: 1 0
+      committed 14 fay: 0
+      """
+    expect run(crash) == printed(after_crash)
+
+    typo = "order tip: 3:0 += 5; show 3:0\norder typo: 3:0 += 1; if 0 >= 1; 3:0 =+ 1"
+    expect run(typo) == CommandResult {
+      exit_code: 1,
+      stdout: "committed 15 tip: 1255\n",
+      stderr: "stray: line 2: {unknown_step}\n",
+    }
+
+    expect run("order sign: 3:0 += 1; if 3:0 > 0")
+      == CommandResult { exit_code: 1, stderr: "stray: line 1: {unknown_step}\n" }
+
+    pages = """
+      0:0 = 250
+      2:0 = 750
+      2:8 = 900
+      2:16 = 1900
+      2:24 = 2100
+      3:0 = 1255
+      4:8 = -5
+      4:16 = 7
+      """
+    expect run_command("dump stall") == printed(pages)
+  })
+}
