@@ -388,6 +388,8 @@ test "an order is adjusted if each of its steps passes on the repaired pages" wi
       ("if 1:0 >= 10; 1:0 -= 10", "1:0", 0),
       ("1:0 -= 1; if 1:0 >= 15; 1:0 -= 5; show 1:0", "1:0", 9),
       ("1:0 -= 1; if 0 >= 1; need 0 >= 1; 3:0 = 0:0; 9:0 = 1", "1:0", 9),
+      ("1:0 -= 1; if 1:0 >= 10", "1:0", 9),
+      ("1:0 -= 1; if 9 >= 1:0", "1:0", 9),
     )
 
     expect run("{overstocked}order sale: {steps}\naudit\norder look: show {look}").stdout

@@ -35,7 +35,7 @@ pub fn retry(entry: Entry, clean: Cache) -> Retry {
 
   order = script.parse_order(entry.order) catch _ { fail LogDamaged {} }
   var first = Trial {}, again = Trial {}, cause: RegionId? = none
-  for step in order.steps {
+  for i, step in order.steps {
     invariant if cause is none {
       is_contained(clean, entry.reads, first.transaction.writes, again.transaction.writes)
     }
@@ -43,10 +43,11 @@ pub fn retry(entry: Entry, clean: Cache) -> Retry {
     spec first_before = first
     was = first.perform(step, clean, entry.reads) else fail LogDamaged {}
     if cause is none {
+      is_last = i == order.steps.size - 1
       spec again_before = again
-      if again.perform(step, clean, []) is some(now) and passes(was, now) {
+      if again.perform(step, clean, []) is some(now) and passes(was, now, is_last) {
         proof stays_contained(
-          clean, entry.reads, step, first_before, first, was, again_before, again, now,
+          clean, entry.reads, step, first_before, first, was, again_before, again, now, is_last,
         )
       } else {
         cause = first_difference(first.sights, again.sights)
@@ -62,7 +63,10 @@ pub fn retry(entry: Entry, clean: Cache) -> Retry {
 
 // A changed number that lies across two regions has to be the same, or a carry could take the
 // difference into a region that no dropped order wrote.
-fn passes(was: Effect, now: Effect) -> Bool {
+fn passes(was: Effect, now: Effect, is_last: Bool) -> Bool {
+  // An `if` has to come out as it did, unless there are no steps for it to skip.
+  if is_last and was is :nothing | :stop { return now is :nothing | :stop }
+
   if was is :change(span, _, amount) and span.is_in_one_region() {
     return now is :change(_, _, amount_now) and amount_now == amount
   }

@@ -45,13 +45,14 @@ proof fn stays_contained(
   again_before: Trial,
   again: Trial,
   now: Effect,
+  is_last: Bool,
 ) {
   require is_contained(
     clean, logged, first_before.transaction.writes, again_before.transaction.writes,
   )
   require first.has_done(first_before, step, was, clean, logged)
   require again.has_done(again_before, step, now, clean, [])
-  require passes(was, now)
+  require passes(was, now, is_last)
   claim is_contained(clean, logged, first.transaction.writes, again.transaction.writes)
 
   if was is :change(span, _, _)
