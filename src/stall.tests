@@ -96,3 +96,68 @@ test "a false if ends its order, and the steps before it stand" with scenarios {
     expect run_command("dump stall") == printed(pages)
   })
 }
+
+test "a repair drops an order that would have ended elsewhere, and none that came after it"
+    with scenarios {
+  scenarios.run(main.main, autostart: false, () => {
+    expect run_command("create stall") == CommandResult {}
+
+    // Ann is told that there are no biscuits. Giving her one now would change what bo counted.
+    sale = "1:0 -= 1; show 1:0; if 0:64 >= 1; 1:64 -= 1; show 1:64"
+    script = """
+      order open: 0:64 = 1; 1:0 = 3; 1:64 = 2
+      scribble 0:64 00
+      order ann: {sale}
+      order bo: show 1:64
+      """
+    committed = "committed 1 open\ncommitted 2 ann: 2\ncommitted 3 bo: 2"
+    dropped = "dropped 2 ann: {sale}  # read stray bytes in 0:64-127; showed 2"
+    repaired = "{dropped}\nrepaired: 2 replayed, 1 dropped"
+    if each(false, true) {
+      expect run("{script}\ncrash") == printed(committed)
+      expect run("").stdout == "{repaired}\n"
+    } else {
+      expect run(script).stdout == "{committed}\nsuspect 0:64-127\n{repaired}\n"
+    }
+
+    expect run_command("dropped stall") == printed(dropped)
+    expect run("reenter 2") == printed("committed 4 ann: 2 1")
+  })
+}
+
+test "no order is refused because stray bytes turned an if, in it or in an earlier order"
+    with scenarios {
+  scenarios.run(main.main, autostart: false, () => {
+    expect run_command("create stall") == CommandResult {}
+
+    script = """
+      order open: 1:64 = 2
+      scribble 0:64 01
+      order ann: 3:0 += 1; if 0:64 >= 1; 999:0 = 1
+      scribble 1:64 00
+      order van: if 1:64 >= 1; 1:0 += 5
+      order bo: need 1:0 >= 1
+      """
+    expected = """
+      committed 1 open
+      suspect 0:64-127
+      repaired: 1 replayed, 0 dropped
+      committed 2 ann
+      committed 3 van
+      suspect 1:64-127
+      dropped 3 van: if 1:64 >= 1; 1:0 += 5  # read stray bytes in 1:64-127
+      repaired: 1 replayed, 1 dropped
+      refused bo: 0 is less than 1
+      """
+    expect run(script).stdout == "{expected}\n"
+  })
+}
+
+test "a skipped step doesn't touch a damaged region" with scenarios {
+  scenarios.run(main.main, autostart: false, () => {
+    expect run_command("create stall") == CommandResult {}
+    expect run("scribble 1:64 07\norder ann: 3:0 += 1; if 1:0 >= 1; 1:64 -= 1; show 1:64")
+      == printed("committed 1 ann\nsuspect 1:64-127\nrepaired: 1 replayed, 0 dropped")
+    expect run_command("dump stall") == printed("3:0 = 1")
+  })
+}
