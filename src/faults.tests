@@ -98,6 +98,26 @@ test "whatever fails in a repair, it adjusts the same orders, each just once" wi
   })
 }
 
+test "whatever fails, a sale and its extra are kept or dropped together" with scenarios {
+  scenarios.run(main.main, autostart: false, () => {
+    // The first sale gets the extra and the second doesn't. The third only does by a scribble.
+    sale: Line = :order(Order {
+      first: :subtract(:far, 1),
+      second: :if_at_least(:second, 1),
+      third: :subtract(:farther, 1),
+    })
+
+    check_under_faults(store_with_drops(3), [
+      order(:put(:second, 1)),
+      sale,
+      order(:put(:second, 0)),
+      sale,
+      :scribble(:second),
+      sale,
+    ])
+  })
+}
+
 type FewEvents = List<Event> where it.size <= 2
 
 test "whatever fails in a random script, each reported line stands" (

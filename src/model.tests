@@ -37,9 +37,11 @@ pub type Step =
   | write_byte(Place, Small)
   | need(Place, Small)
   | need_at_most(Place, Small)
+  | if_at_least(Place, Small)
+  | if_at_most(Place, Small)
   | use_missing_page(writes: Bool)
 
-pub data Order { first: Step, second: Step? = none }
+pub data Order { first: Step, second: Step? = none, third: Step? = none }
 
 // `reenter` and `dismiss` choose among all the orders that have been dropped, listed or not.
 pub type Line =
@@ -52,9 +54,7 @@ pub type Line =
   | audit
   | checkpoint
 
-fn Order.steps(self) -> List<Step> {
-  if @second is some(step) { [@first, step] } else { [@first] }
-}
+fn Order.steps(self) -> List<Step> { [some(@first), @second, @third].filter_map(step => step) }
 
 fn Order.text(self) -> Text {
   steps = @steps().map(step => match step {
@@ -68,6 +68,8 @@ fn Order.text(self) -> Text {
     :write_byte(place, value) => "write {place.label()} 0{value}"
     :need(place, least) => "need {place.label()} >= {least}"
     :need_at_most(place, most) => "need {most} >= {place.label()}"
+    :if_at_least(place, least) => "if {place.label()} >= {least}"
+    :if_at_most(place, most) => "if {most} >= {place.label()}"
     :use_missing_page(writes) => if writes { "3:0 = 1" } else { "show 3:0" }
   })
 
@@ -87,6 +89,8 @@ data Trial {
   pages: Set<Int> = Set(),
   shown: Text = "",
   refusal: Text? = none,
+  // How many steps a false `if` skipped.
+  skipped: Int = 0,
   // If it was refused, the last of these is the step that did it.
   steps: List<Done> = [],
 }
@@ -138,6 +142,11 @@ fn Trial.product(edit self, left: Place, right: Place) -> Int? {
   @fit(product)
 }
 
+fn Trial.go_on_if(edit self, is_true: Bool, order: Order) {
+  if not is_true { @skipped = order.steps().size - @steps.size }
+  @promise(@skipped)
+}
+
 fn Trial.regions_read(self) -> List<Int> { @seen.map(((at, _)) => at / 64) }
 
 // The first step that doesn't pass in this try of an order, given the run that was committed.
@@ -153,7 +162,7 @@ fn Trial.failed_step(self, committed: Trial) -> Int? {
 fn Order.run(self, memory: Memory) -> Trial {
   var trial = Trial { memory }
   for step in @steps() {
-    if trial.refusal is not none { break }
+    if trial.refusal is not none or trial.skipped > 0 { break }
     trial.steps.push(Done {})
     match step {
       :put(place, value) => trial.set(place, value)
@@ -186,6 +195,14 @@ fn Order.run(self, memory: Memory) -> Trial {
       :need_at_most(place, most) => {
         found = trial.get(place)
         if most < found { trial.refusal = "{most} is less than {found}" }
+      }
+      :if_at_least(place, least) => {
+        found = trial.get(place)
+        trial.go_on_if(found >= least, self)
+      }
+      :if_at_most(place, most) => {
+        found = trial.get(place)
+        trial.go_on_if(most >= found, self)
       }
       :use_missing_page(_) => trial.refusal = "there's no page 3"
     }
@@ -345,6 +362,7 @@ fn Model.repair(edit self, is_after_crash: Bool) {
     failed = again.failed_step(commit.trial) else {
       // A survivor does just what it was reported to do.
       expect again.refusal is none and again.shown == commit.trial.shown
+      expect again.written == commit.trial.written
       if read_wrong_byte { adjusted_count += 1 }
       @saved = again.memory
       continue
@@ -427,8 +445,8 @@ pub fn check_run(edit model: Model, crashes: Bool) {
   model.restart()
 }
 
-// `misread`, `move_total`, `mislead` and `settle` make drops, adjustments, doubtful refusals and
-// reentries common, which single lines seldom would.
+// `misread`, `move_total`, `mislead`, `sway` and `settle` make drops, adjustments, doubtful
+// refusals, doubtful `if` steps and reentries common, which single lines seldom would.
 pub type Event =
   | line(Line)
   | order(Order)
@@ -436,6 +454,7 @@ pub type Event =
   | misread(Place, to: Place, next: Order)
   | move_total(Place, total: Place, with_it: Step, next: Order)
   | mislead(Place, to: Place, between: Line)
+  | sway(Place, Small, is_at_most: Bool, before: Step, after: Step?, next: Order)
   | settle(reentered: Small, dismissed: Small)
   | restart(crashes: Bool)
 
@@ -461,6 +480,19 @@ pub fn Event.lines(self) -> List<Line> {
       between,
       :order(Order { first: :need_at_most(to, 3) }),
     ]
+    :sway(place, bound, is_at_most, before, after, next) => {
+      condition: Step = if is_at_most {
+        :if_at_most(place, bound)
+      } else {
+        :if_at_least(place, bound)
+      }
+
+      [
+        :scribble(place),
+        :order(Order { first: before, second: condition, third: after }),
+        :order(next),
+      ]
+    }
     :settle(reentered, dismissed) => [:reenter(reentered), :audit, :dismiss(dismissed)]
     :restart(_) => []
   }
@@ -502,6 +534,23 @@ test "wherever a stray amount is added, later orders are adjusted or dropped as 
     var events: Events = [:misread(:farther, total, Order { first: :subtract(total, 1) })]
     for order in orders { events.push(:order(order)) }
 
+    model = check_history(events, 3, ends_in_crash)
+    expect store_state() == model.state()
+  })
+}
+
+test "whichever way stray bytes turn an if, a repair does what the model does" (
+  before: Step,
+  after: Step?,
+  next: Order,
+  ends_in_crash: Bool,
+) with scenarios {
+  scenarios.run(main.main, autostart: false, () => {
+    // The place really holds 2, so the bounds give each pair of a first and a repaired answer.
+    events: Events = [
+      :order(Order { first: :put(:farther, 2) }),
+      :sway(:farther, each(1, 3), each(false, true), before, after, next),
+    ]
     model = check_history(events, 3, ends_in_crash)
     expect store_state() == model.state()
   })
