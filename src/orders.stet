@@ -61,6 +61,20 @@ fn try_steps(edit engine: Engine, steps: [Step]) -> Attempt {
     engine.is_current(result.transaction) and has_every_read(result.transaction)
   }
 
+  // The steps run in order, and none runs after a false `if`.
+  claim before Attempt.perform(_, _, step) {
+    steps.get(Attempt.perform.calls.size) == step and not (Attempt.perform returned false)
+  }
+
+  // Only a refusal or a false `if` ends an order early, and the `if` leaves it to commit.
+  claim if succeeds {
+    if Attempt.perform returned false {
+      result.refusal is none
+    } else {
+      result.refusal is not none or Attempt.perform.calls.size == steps.size
+    }
+  }
+
   // The steps have no other way to see a page.
   claim never uses cache.Cache.page except [Engine.read]
   claim never uses files except [Engine.read, Engine.write]
@@ -87,6 +101,12 @@ fn try_steps(edit engine: Engine, steps: [Step]) -> Attempt {
 fn Attempt.perform(edit self, edit engine: Engine, step: Step) -> Bool {
   claim if (old engine).is_current(old @transaction) { engine.is_current(@transaction) }
   claim (old @transaction).reads.is_prefix_of(@transaction.reads) and has_every_read(@transaction)
+
+  // Only an `if` can end it, and that changes nothing that the earlier steps wrote or showed.
+  claim if succeeds and not result { step is :only_if(_, _) }
+  claim if step is :only_if(_, _) {
+    @transaction.writes == (old @transaction).writes and @shown == old @shown
+  }
 
   effect = effect_of(step, span => {
     invariant if (old engine).is_current(old @transaction) { engine.is_current(@transaction) }
