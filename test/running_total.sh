@@ -31,3 +31,12 @@ day 'printf "order bulk: 1:0 -= 100000"
   for (i = 0; i < 100000; i++) printf "; 3:0 += 0:64"
   print ""' > script
 check 1
+
+# The same again, with steps after a false `if` that would spoil the takings or refuse the order.
+day "for (i = 0; i < 100000; i++) print \"order sale: $sale; if 1:0 >= 200000; 3:0 = 0; 999:0 = 1\"" > script
+check 100000
+
+day 'printf "order bulk: 1:0 -= 100000"
+  for (i = 0; i < 200000; i++) printf "; 3:0 += 0:64; 4:0 += 1; if 99999 >= 4:0"
+  print ""' > script
+check 1
