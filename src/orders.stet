@@ -10,6 +10,7 @@ pub type Outcome = committed(number: Size, shown: Text) | refused(reason: Text)
 
 // A refused order changes nothing. `settles` is the dropped order that this one reenters.
 pub fn run(edit engine: Engine, order: Order, settles: Size?) -> Outcome {
+  claim before try_steps(_, steps) { steps == order.steps }
   claim before Engine.commit(_, transaction, text, settled) {
     last try_steps returned attempt
       and attempt.refusal is none
