@@ -8,27 +8,27 @@ import server/scenarios {
 import ./frames
 
 // Runs a test's commands on a machine that has a store of four pages in the folder db.
-fn with_store(scene: fn()) {
+pub fn with_store(scene: fn()) {
   scenarios.run(main, autostart: false, () => {
     expect run_command("create db --pages 4") == CommandResult {}
     scene()
   })
 }
 
-fn failure(message: Str) -> CommandResult {
+pub fn failure(message: Str) -> CommandResult {
   CommandResult { exit_code: 1, stderr: "stray: {message}\n" }
 }
 
-fn printed(lines: Str) -> CommandResult { CommandResult { stdout: "{lines}\n" } }
+pub fn printed(lines: Str) -> CommandResult { CommandResult { stdout: "{lines}\n" } }
 
 // Runs a script, with a newline after its last line.
-fn run(script: Str, folder: Str = "db") -> CommandResult {
+pub fn run(script: Str, folder: Str = "db") -> CommandResult {
   run_command("run {folder}", input: "{script}\n")
 }
 
-fn contents(path: Str) -> List<u8> { read_file_bytes(path) else panic("the file is missing") }
+pub fn contents(path: Str) -> List<u8> { read_file_bytes(path) else panic("the file is missing") }
 
-fn flip_bit(path: Str, at: Int) {
+pub fn flip_bit(path: Str, at: Int) {
   var bytes = contents(path)
   bytes[at] ^= 1
   write_file(path, bytes)
@@ -94,7 +94,7 @@ test "a data file that has lost or gained whole pages is reported by every comma
   })
 }
 
-fn mismatch(page: Int) -> CommandResult {
+pub fn mismatch(page: Int) -> CommandResult {
   failure("the data file doesn't match the log: page {page} isn't as it was last saved")
 }
 
