@@ -1,8 +1,9 @@
 // Moves a store, or one of its files, while the real main is using it.
 import file_details
 import io
+import sim
 import server/scenarios { CommandResult, HostProcess, main_host, run_command, start_command }
-import ./main { printed, run, with_store }
+import ./main { contents, printed, run, with_store }
 
 fn move(from: Path, to: Path) { main_host().run_function(() => io.rename(from, to)) }
 
@@ -66,5 +67,78 @@ test "a run whose store is deleted leaves the next one of that name alone" with 
 
     expect finish(process) == 1
     expect run_command("dump db") == printed("1:0 = 7")
+  })
+}
+
+// Runs a command, and calls `disturb` just before one of its file operations. Each is tried.
+fn run_disturbed(command: Str, input: Str, disturb: concurrent fn()) -> CommandResult {
+  operation = each(1..=400)
+  (result, disturbed) =
+    sim.pause_at_file_operation(operation, 1m, () => run_command(command, input), _ => disturb())
+  if operation == 400 { expect disturbed is none }  // So none was left out.
+  if disturbed is none { disturb() }
+
+  expect result.exit_code == 0 or (result.exit_code == 1 and result.stderr.starts_with("stray: "))
+  result
+}
+
+// Each order counts itself in 2:0. There's a checkpoint after the first, and a repair after the
+// next.
+const busy_day = """
+  order a: 2:0 += 1
+  checkpoint
+  order b: 2:0 += 1
+  scribble 3:0 01
+  audit
+  order c: 2:0 += 1
+
+  """
+
+// The store has to have what it had before, and each order of the busy day that was reported.
+fn check_has_orders(folder: Str, before: Str, result: CommandResult) {
+  reported = result.stdout.count("committed")
+  found = run_command("dump {folder}")
+  expect any count in reported..4 {
+    found == printed(if count == 0 { "{before}" } else { "{before}\n2:0 = {count}" })
+  }
+}
+
+fn files_in(folder: Str) -> (List<u8>, List<u8>) {
+  (contents("{folder}/pages.db"), contents("{folder}/pages.log"))
+}
+
+fn put_db_away() {
+  move("db", "monday")
+  move("tuesday", "db")
+}
+
+test "whenever another store takes the name, a command changes just one, and loses no order"
+    with scenarios {
+  with_store(() => {
+    _ = run_command("create tuesday --pages 4")
+    _ = run("order mon: 0:0 = 100\ncrash")
+    _ = run("order tue: 1:0 = 7\ncrash", "tuesday")
+    (monday, tuesday) = (files_in("db"), files_in("tuesday"))
+
+    result = run_disturbed(each("run db", "dump db"), busy_day, put_db_away)
+    if files_in("db") == tuesday {
+      check_has_orders("monday", "0:0 = 100", result)
+    } else {
+      // The names changed before it opened either.
+      expect files_in("monday") == monday
+      check_has_orders("db", "1:0 = 7", result)
+    }
+  })
+}
+
+test "whenever another store takes the name, create doesn't write over it" with scenarios {
+  scenarios.run(main.main, autostart: false, () => {
+    main_host().run_function(() => io.make_folders("db"))
+    run_tuesday("tuesday")
+    tuesday = files_in("tuesday")
+
+    result = run_disturbed("create db --pages 4", "", put_db_away)
+    expect files_in("db") == tuesday
+    if result.exit_code == 0 { expect run_command("dump monday") == CommandResult {} }
   })
 }
