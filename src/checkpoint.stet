@@ -2,11 +2,12 @@
 import ./cache { Cache }
 import ./data_file { DataFile }
 import ./log { Dropped, Head }
+import ./store_folder { StoreFolder }
 
 // The pages go to the log first. Once that's replaced the checkpoint has happened, and if the copy
 // to the data file is interrupted, the recovery makes it again. Returns the new log's writer.
 pub fn save(
-  folder: Path,
+  folder: StoreFolder,
   edit file: DataFile,
   cache: Cache,
   next_number: Size,

@@ -3,6 +3,7 @@ import file_changes
 import io
 import ./manifest { Manifest, PageCount, fingerprint }
 import ./page { Page, PageNumber, image_size, passes_audit }
+import ./store_folder { StoreFolder }
 
 pub type DataFileError =
   | wrong_size
@@ -25,15 +26,15 @@ pub DataFileError is Shown {
 
 pub type DataFile { file: io.File, pub readonly manifest: Manifest }
 
-pub fn path_in(folder: Path) -> Path { "{folder}/pages.db" }
-
 // Every block is written here, so a later checkpoint only overwrites blocks that the disk has.
-pub fn create(folder: Path, page_count: PageCount) {
+pub fn create(folder: StoreFolder, page_count: PageCount) {
   claim before file_changes.Writer.add(writer, image) {
     u32.of(writer.position() / image_size) is some(number) and passes_audit(image, number)
   }
 
-  file_changes.save_by_writer(path_in(folder), (edit writer) => {
+  file_changes.save_by_writer(folder.path_of(:pages), (edit writer) => {
+    // The save goes by the path, but stays in the folder where it began.
+    folder.check_path()
     for _ in 0..page_count {
       number = u32(writer.position() / image_size)
       writer.add(Page.blank(number).audited_image(number))
@@ -42,14 +43,14 @@ pub fn create(folder: Path, page_count: PageCount) {
 }
 
 // The log of an older release has no manifest, so then the file is taken as it's found.
-pub fn open(folder: Path, expected: Manifest?) -> DataFile {
+pub fn open(folder: StoreFolder, expected: Manifest?) -> DataFile {
   claim if succeeds and expected is some(manifest) {
     result.manifest == manifest
       and last io.File.size returned size
       and size == manifest.page_count * image_size
   }
 
-  file = io.open_to_write(path_in(folder), create: false)
+  file = folder.open_file(:pages)
   size = file.size()
   if size % image_size != 0 { fail DataFileError.wrong_size }
   found = size / image_size

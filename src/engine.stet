@@ -13,6 +13,7 @@ import ./log { Dropped, Entry }
 import ./page { AuditFailed, Page, PageNumber, region_size }
 import ./repair
 import ./store
+import ./store_folder { StoreFolder }
 import ./transaction { Transaction }
 
 part proofs/engine
@@ -42,7 +43,7 @@ pub type Commit = committed(number: Size) | run_again
 
 pub type Engine {
   _lock: io.Lock,
-  folder: Path,
+  folder: StoreFolder,
   limits: Limits,
   file: DataFile,
   writer: log.Writer,
@@ -93,20 +94,20 @@ pub spec fn Engine.is_current(self, transaction: Transaction) -> Bool {
 }
 
 // Opens a store, and recovers it if its last process didn't stop cleanly.
-pub fn open(folder: Path, limits: Limits = Limits {}) -> Engine {
+pub fn open(path: Path, limits: Limits = Limits {}) -> Engine {
   // The log that it finds is always replayed.
   claim if succeeds { Engine.rebuild returned _ }
   claim before Engine.rebuild(_, contents, _) {
     last log.parse returned parsed and identical(contents, parsed)
   }
 
+  folder = store.find(path)
   lock = store.lock(folder)
-  log_path = log.path_in(folder)
-  contents = log.parse(io.read(log_path))
+  contents = log.parse(log.read(folder))
   file = data_file.open(folder, contents.head.manifest)
 
   // A killed process may have replaced the log without making its name durable.
-  io.sync_parent(log_path)
+  folder.held.sync()
   writer = log.open(folder, contents.head.generation)
   var engine = Engine { _lock: lock, folder, limits, file, writer }
   engine.rebuild(contents, [])

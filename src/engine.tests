@@ -211,7 +211,7 @@ fn log_after(folder: Path, checkpoints: Int) -> List<u8> {
 
   _ = engine.put([0], 7)
   engine.sync()
-  io.read(log.path_in(folder))
+  io.read("{folder}/pages.log")
 }
 
 // What a write that was interrupted leaves. The disk may have lost its start and kept its end.
@@ -283,4 +283,14 @@ test "an entry that its own order couldn't have made is refused, and nothing is 
 
   expect open("db") fails log.LogDamaged {}
   expect (io.read("db/pages.log"), io.read("db/pages.db")) == before
+}
+
+test "a store works on a disk that can't sync a folder" {
+  Fs.can_sync_folders = false
+  var engine = new_store()
+  _ = engine.put([0], 7)
+  engine.checkpoint()
+  _ = take engine
+
+  expect saved_bytes() == [7, 0, 0, 0]
 }

@@ -9,6 +9,7 @@ import ./address { Patch, RegionId }
 import ./frames
 import ./manifest { Manifest }
 import ./page { Page, PageNumber }
+import ./store_folder { StoreFolder }
 
 pub data Head {
   generation: u64 = 1,                 // tells this log's frames from any other's
@@ -40,7 +41,7 @@ pub data Entry {
 pub Head is Bytes { is_saved = true }
 pub Entry is Bytes { is_saved = true }
 
-pub fn path_in(folder: Path) -> Path { "{folder}/pages.log" }
+pub fn read(folder: StoreFolder) -> List<u8> { folder.held.read(folder.resolve(:log)) }
 
 // It's random, so that no other log has had it, and no order can know it.
 pub fn new_generation() -> u64 { Random.bytes(8).load_le64(0) }
@@ -143,11 +144,17 @@ pub proof fn splits_at(entries: [Entry], done: Int) {
 }
 
 // Replaces the log with a checkpoint, all or nothing. `pages` has those that the head names.
-pub fn replace(folder: Path, head: Head, pages: Map<PageNumber, Page>) {
-  claim before io.save_with(path, durable, _) { path == path_in(folder) and durable }
-  claim if succeeds { io.save_with returned _ }
+pub fn replace(folder: StoreFolder, head: Head, pages: Map<PageNumber, Page>) {
+  claim before io.Folder.save_with(_, place, _, durable, _) {
+    durable
+      and last StoreFolder.resolve(_, which) returned found
+      and which == :log
+      and found == place
+  }
 
-  io.save_with(path_in(folder), add => {
+  claim if succeeds { io.Folder.save_with returned _ }
+
+  folder.held.save_with(folder.resolve(:log), fill: add => {
     first = frames.wrap(bytes.encode(head), head_generation, 0)
     add(first)
 
@@ -163,7 +170,6 @@ pub fn replace(folder: Path, head: Head, pages: Map<PageNumber, Page>) {
 // Adds entries to a log that's bare. One with anything else in it has to be replaced first, since
 // an earlier process may have left bytes there that read back but never reached the disk.
 pub type Writer {
-  folder: Path,
   file: io.File,
   generation: u64,
   bare_size: Size,
@@ -174,14 +180,14 @@ pub type Writer {
   synced_body: ProofOnly<List<u8>> = proof_only([]),
 }
   claim spells(@synced_body + @batch, @entries)
-  claim @file.name == path_in(@folder).display()
+  claim @file.name.ends_with("pages.log")
 
-pub fn open(folder: Path, generation: u64) -> Writer {
+pub fn open(folder: StoreFolder, generation: u64) -> Writer {
   claim if succeeds { result.entries.is_empty() }
 
-  file = io.open_to_write(path_in(folder), create: false)
+  file = folder.open_file(:log)
   size = file.size()
-  Writer { folder, file, generation, bare_size: size, synced_size: size }
+  Writer { file, generation, bare_size: size, synced_size: size }
 }
 
 // What the log holds after its head, without the frames' headers, once it's synced.
@@ -199,7 +205,7 @@ pub fn Writer.add(edit self, entry: Entry) {
 }
 
 pub fn Writer.sync(edit self) {
-  claim before io.File.write_at(file, _, _) { file.name == path_in(old @folder).display() }
+  claim before io.File.write_at(file, _, _) { file.name.ends_with("pages.log") }
 
   // The batch is written after the last one, and then synced.
   claim if succeeds and not (old @batch).is_empty() {

@@ -1,8 +1,11 @@
 import system { FakeDisk }
 import ./helpers { patch }
 import ./page { AuditFailed }
+import ./store_folder
 
 with Fs, Disk, FileInfo, FileControl = FakeDisk.new()
+
+fn here() -> StoreFolder { store_folder.open(".") }
 
 fn entry(number: Size) -> Entry {
   Entry { number, order: "o{number}", reads: [patch(0, 8, "in")], writes: [patch(1, 70, "out")] }
@@ -17,8 +20,8 @@ fn entries_in(log: [u8]) -> List<Entry> {
 
 // Writes entries 1 and 2 in one batch and 3 in another, and returns where each batch begins.
 fn write_two_batches() -> (Size, Size) {
-  replace(".", Head {}, Map())
-  var writer = open(".", 1)
+  replace(here(), Head {}, Map())
+  var writer = open(here(), 1)
   first = writer.synced_size
   writer.add(entry(1))
   writer.add(entry(2))
@@ -58,19 +61,19 @@ test "a last batch that a power cut left as zeros is discarded" {
   // In each generation there's an offset where the checksum of a header of zeros is 0.
   expect frames.wrap([], 82_739, 22_595) == List.filled(frames.header_size, u8(0))
 
-  replace(".", Head { generation: 82_739 }, Map())
+  replace(here(), Head { generation: 82_739 }, Map())
   expect entries_in(io.read("./pages.log") + List.filled(30_000, u8(0))) == []
 }
 
 test "a checkpoint's pages read back, and a damaged page leaves the old log in place" {
   head = Head { generation: 9, saved_pages: [5] }
   var pages = Map.of_pairs([(u32(5), Page.blank(5))])
-  replace(".", head, pages)
+  replace(here(), head, pages)
   saved = io.read("./pages.log")
   expect parse(saved).head == head and parse(saved).pages == pages
   expect parse(saved[..saved.size - 1]) fails LogDamaged {}
 
   pages[5].scribble(0, "x")
-  expect replace(".", head, pages) fails AuditFailed {}
+  expect replace(here(), head, pages) fails AuditFailed {}
   expect io.read("./pages.log") == saved
 }

@@ -17,12 +17,13 @@ claim never uses files except [
   io.File.write_at,
   file_changes.save_by_writer,
   file_changes.Writer.add,
-  io.save_with,
-  io.open_to_write,
+  io.Folder.save_with,
+  io.Folder.open_to_edit,
+  io.Folder.open_to_write,
   io.File.sync,
-  io.sync_parent,
+  io.Folder.sync,
   io.make_folders,
-  io.lock,
+  io.Folder.lock,
   file_changes.remove_temps,
 ]
 
@@ -31,7 +32,7 @@ claim never uses files except [
 claim never uses io.File.write_at except [data_file.DataFile.save, log.Writer.sync]
 claim never uses file_changes.save_by_writer except [data_file.create]
 claim never uses file_changes.Writer.add except [data_file.create]
-claim never uses io.save_with except [log.replace]
+claim never uses io.Folder.save_with except [log.replace]
 
 // A storage engine that detects stray writes to its pages, and undoes what they influenced.
 type Command =

@@ -142,3 +142,19 @@ test "whenever another store takes the name, create doesn't write over it" with 
     if result.exit_code == 0 { expect run_command("dump monday") == CommandResult {} }
   })
 }
+
+test "a store's files may be links to others in its folder" with scenarios {
+  with_store(() => {
+    move("db/pages.db", "db/data")
+    move("db/pages.log", "db/log")
+    point_link("db/pages.db", "data")
+    point_link("db/pages.log", "../db/log")
+
+    expect run("order a: 0:0 = 1\ncheckpoint\norder b: 1:0 = 2\ncrash").exit_code == 0
+    expect run_command("dump db") == printed("0:0 = 1\n1:0 = 2")
+
+    move("db/data", "db/pages.db")
+    move("db/log", "db/pages.log")
+    expect run_command("dump db") == printed("0:0 = 1\n1:0 = 2")
+  })
+}

@@ -4,6 +4,7 @@ import io
 import ./data_file
 import ./log
 import ./manifest { Manifest, PageCount }
+import ./store_folder { StoreFile, StoreFolder }
 
 pub type StoreError = missing | exists | in_use
 
@@ -17,8 +18,8 @@ pub StoreError is Shown {
   }
 }
 
-fn lock_folder(folder: Path) -> io.Lock {
-  io.lock("{folder}/", 0s) catch e {
+fn lock_folder(folder: StoreFolder) -> io.Lock {
+  folder.held.lock(0s) catch e {
     if e.reason is :busy { fail StoreError.in_use }
     fail e
   }
@@ -26,19 +27,17 @@ fn lock_folder(folder: Path) -> io.Lock {
 
 // A store whose data file has gone is still a store, since its log may have the only copy of some
 // orders. But a `create` that was interrupted leaves a log too, which has none.
-fn has_store(folder: Path) -> Bool {
-  if io.exists(data_file.path_in(folder)) { return true }
+fn has_store(folder: StoreFolder) -> Bool {
+  if folder.held.exists(StoreFile.pages.file_name) { return true }
 
-  found = io.read(log.path_in(folder)) catch io.Error { reason: :missing | :not_folder, .. } {
-    return false
-  }
-
+  found = log.read(folder) catch io.Error { reason: :missing, .. } { return false }
   contents = log.parse(found) catch log.LogDamaged {} { return true }
   not contents.is_bare or contents.head.next_number > 1
 }
 
-pub fn create(folder: Path, page_count: PageCount) {
-  io.make_folders(folder)
+pub fn create(path: Path, page_count: PageCount) {
+  io.make_folders(path)
+  folder = store_folder.open(path)
   _lock = lock_folder(folder)
   if has_store(folder) { fail StoreError.exists }
 
@@ -48,11 +47,20 @@ pub fn create(folder: Path, page_count: PageCount) {
   data_file.create(folder, page_count)
 }
 
-// Keeps other processes out until the result is dropped, and clears away what a killed one left.
-pub fn lock(folder: Path) -> io.Lock {
+// Fails unless there's a store at this path. It isn't locked or changed.
+pub fn find(path: Path) -> StoreFolder {
+  folder = store_folder.open(path) catch io.Error { reason: :missing | :not_folder, .. } {
+    fail StoreError.missing
+  }
+
   if not has_store(folder) { fail StoreError.missing }
+  folder
+}
+
+// Keeps other processes out until the result is dropped, and clears away what a killed one left.
+pub fn lock(folder: StoreFolder) -> io.Lock {
   held = lock_folder(folder)
-  _ = file_changes.remove_temps(folder)
+  _ = file_changes.remove_temps(folder.path)
 
   held
 }
