@@ -158,3 +158,36 @@ test "a store's files may be links to others in its folder" with scenarios {
     expect run_command("dump db") == printed("0:0 = 1\n1:0 = 2")
   })
 }
+
+// Moves a file aside, and gives its name to a copy, as `cp --backup` does.
+fn swap_for_copy(path: Path) {
+  move(path, "kept")
+  main_host().run_function(() => io.copy_file("kept", path))
+}
+
+fn moved(path: Str) -> Text {
+  "stray: \"{path}\" was moved or replaced while it was in use\n"
+}
+
+test "an order isn't reported once the log has been swapped for a copy" with scenarios {
+  with_store(() => {
+    process = start_monday("db")
+    swap_for_copy("db/pages.log")
+
+    expect finish(process, "order b: 1:0 = 2\ncrash\n") == 1
+    expect process.stdout() == "committed 1 mon\n" and process.stderr() == moved("db/pages.log")
+    expect run_command("dump db") == printed("0:0 = 100")
+  })
+}
+
+test "orders stay in the log once the data file has been swapped for a copy" with scenarios {
+  with_store(() => {
+    process = start_monday("db")
+    swap_for_copy("db/pages.db")
+
+    expect finish(process, "order b: 1:0 = 2\n") == 1
+    expect process.stdout().ends_with("committed 2 b\n")
+      and process.stderr() == moved("db/pages.db")
+    expect run_command("dump db") == printed("0:0 = 100\n1:0 = 2")
+  })
+}
