@@ -191,3 +191,51 @@ test "orders stay in the log once the data file has been swapped for a copy" wit
     expect run_command("dump db") == printed("0:0 = 100\n1:0 = 2")
   })
 }
+
+test "whenever a file is swapped for a copy, the store has each reported order" with scenarios {
+  with_store(() => {
+    _ = run("order mon: 0:0 = 100\ncrash")
+    path: Path = if each(false, true) { "db/pages.db" } else { "db/pages.log" }
+
+    result = run_disturbed("run db", busy_day + each("", "crash\n"), () => swap_for_copy(path))
+    check_has_orders("db", "0:0 = 100", result)
+  })
+}
+
+test "whatever a run does next, it changes neither store once their files have changed places"
+    with scenarios {
+  with_store(() => {
+    run_tuesday("tuesday")
+    process = start_monday("db")
+    process.type_text(each("", "checkpoint\n"))
+    expect process.wait_for_exit(1s) is none
+
+    main_host().run_function(() => io.make_folders("monday"))
+    for name in ["pages.db", "pages.log"] {
+      move("db/{name}", "monday/{name}")
+      move("tuesday/{name}", "db/{name}")
+    }
+
+    before = (files_in("monday"), files_in("db"))
+    _ = finish(
+      process,
+      each("", "order b: 2:0 = 1\n", "scribble 3:0 01\naudit\norder b: 2:0 = 1\n"),
+    )
+    expect process.stdout() == "committed 1 mon\n"
+    expect (files_in("monday"), files_in("db")) == before
+  })
+}
+
+test "a log that's out of its folder at a checkpoint costs no order, whether or not it comes back"
+    with scenarios {
+  with_store(() => {
+    process = start_monday("db")
+    comes_back = each(false, true)
+    if comes_back { move("db/pages.log", "kept") } else { scenarios.remove_file("db/pages.log") }
+
+    exit_code = finish(process)
+    if comes_back { move("kept", "db/pages.log") }
+    expect run_command("dump db") == printed("0:0 = 100")
+    expect exit_code == if comes_back { 1 } else { 0 }
+  })
+}
