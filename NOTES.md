@@ -22,7 +22,8 @@
 9. No recovery discards any of the log without a warning, even if it's killed.
 10. A repair that's killed and begun again adjusts the same orders, each just once.
 11. A false `if` never undoes the steps before it, and no step after it has any effect, in a repair too.
-12. A reported order survives its store being moved, and no command changes a store that it didn't open.
+12. A reported order survives its store being moved, or a file being swapped for an identical copy,
+    and no command changes a store that it didn't open.
 
 ## Other rules
 - An order that read no wrong byte is replayed: one that read the region before the scribble, read
@@ -47,6 +48,8 @@
 - `create` refuses a folder that has a pages.db, or a pages.log other than one that has never had
   an order, as an interrupted `create` leaves.
 - Either file may be a link to another in the store's folder. Moving such a store may stop its run.
+- If the log is deleted during a run, the next order or repair stops the run. But a checkpoint that
+  comes first makes a new log.
 - A store keeps the number of pages that it was created with.
 - Every command first recovers a store that wasn't stopped cleanly, which may drop orders.
 - A checkpoint also happens between lines when the log passes 64 MiB, or more pages are in memory

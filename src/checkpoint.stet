@@ -12,6 +12,7 @@ pub fn save(
   cache: Cache,
   next_number: Size,
   dropped: [Dropped],
+  writer: log.Writer,
 ) -> log.Writer {
   // No page is overwritten until the log has a durable copy of the new one.
   claim before DataFile.save(_, numbers, pages) {
@@ -33,6 +34,9 @@ pub fn save(
 
   claim if succeeds { log.replace returned _ and result.entries.is_empty() }
 
+  file.check_in_place(folder)
+  writer.check_replaceable(folder)
+
   dirty = cache.dirty.keys().sorted()
   file.record(dirty, cache.pages)
   var head = Head { next_number, dropped, manifest: file.manifest }
@@ -40,7 +44,9 @@ pub fn save(
     head.generation = log.new_generation()
     head.saved_pages = dirty
     log.replace(folder, head, cache.pages)
-    file.save(dirty, cache.pages)
+    interim = log.open(folder, head.generation)
+    file.save(dirty, cache.pages, folder)
+    interim.check_replaceable(folder)
   }
 
   head.generation = log.new_generation()

@@ -93,9 +93,16 @@ pub fn DataFile.record(edit self, numbers: [PageNumber], pages: Map<PageNumber, 
   for number in numbers { @manifest.record(number, pages[number].image) }
 }
 
+pub fn DataFile.check_in_place(self, folder: StoreFolder) { folder.check_file(:pages, @file) }
+
 // Writes these of the pages in place, and syncs them. A crash can tear any of them, so the caller
 // has to have a durable copy.
-pub fn DataFile.save(self, numbers: [PageNumber], pages: Map<PageNumber, Page>) {
+pub fn DataFile.save(
+  self,
+  numbers: [PageNumber],
+  pages: Map<PageNumber, Page>,
+  folder: StoreFolder,
+) {
   // A page that fails its audit never reaches the data file, and nor does one in the wrong place.
   claim before io.File.write_at(_, at, image) {
     at % image_size == 0 and u32.of(at / image_size) is some(number) and passes_audit(image, number)
@@ -114,9 +121,17 @@ pub fn DataFile.save(self, numbers: [PageNumber], pages: Map<PageNumber, Page>) 
     after io.File.write_at returned _ { io.File.sync returned _ }
   }
 
+  // It's seen to be the store's file both before and after.
+  claim before io.File.write_at(_, _, _) { StoreFolder.check_file returned _ }
+  claim if succeeds {
+    after io.File.sync returned _ { StoreFolder.check_file returned _ }
+  }
+
+  @check_in_place(folder)
   for number in numbers {
     @file.write_at(Int(number) * image_size, pages[number].audited_image(number))
   }
 
   @file.sync()
+  @check_in_place(folder)
 }

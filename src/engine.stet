@@ -162,7 +162,7 @@ fn Engine.rebuild(edit self, contents: log.Contents, suspects: [Suspect]) {
 
   if not contents.pages.is_empty() {
     @file.record(contents.head.saved_pages, contents.pages)
-    @file.save(contents.head.saved_pages, contents.pages)
+    @file.save(contents.head.saved_pages, contents.pages, @folder)
   }
 
   replay = repair.replay(contents, @file)
@@ -176,7 +176,7 @@ fn Engine.rebuild(edit self, contents: log.Contents, suspects: [Suspect]) {
   if not clean.audit().is_empty() { fail AuditFailed {} }
   if contents.has_unreadable_end { warn_of_loss(next_number) }
   if not contents.is_bare or contents.head.manifest is none {
-    @writer = checkpoint.save(@folder, edit @file, clean, next_number, listed)
+    @writer = checkpoint.save(@folder, edit @file, clean, next_number, listed, @writer)
   }
 
   clean.mark_saved()
@@ -349,7 +349,7 @@ pub fn Engine.dismiss(edit self, number: Size) {
   _ = @commit(Transaction.new(), "", settles: number)
 }
 
-pub fn Engine.sync(edit self) { @writer.sync() }
+pub fn Engine.sync(edit self) { @writer.sync(@folder) }
 
 // Calls `visit` with each page as the last checkpoint left it, once it has passed an audit.
 pub fn Engine.each_saved_page(self, visit: fn(PageNumber, Page)) {
@@ -388,7 +388,8 @@ pub fn Engine.audit(edit self) {
   suspects = @cache.audit()
   if suspects.is_empty() { return @mark_reads_checked() }
 
-  contents = @writer.read_back()
+  contents = @writer.read_back(@folder)
+  @file.check_in_place(@folder)
   @file = data_file.open(@folder, contents.head.manifest)
   @writer = log.open(@folder, contents.head.generation)
   @cache = Cache.new()
@@ -422,7 +423,7 @@ fn Engine.save(edit self) {
       and every order: Dropped { listed.has(order) == (old @dropped).values().has(order) }
   }
 
-  @writer = checkpoint.save(@folder, edit @file, @cache, @next_number, @dropped_orders())
+  @writer = checkpoint.save(@folder, edit @file, @cache, @next_number, @dropped_orders(), @writer)
   @cache.mark_saved()
   @checkpoint_number = @next_number
   @checked_entries = proof_only(0)

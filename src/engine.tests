@@ -65,7 +65,7 @@ test "the data file refuses a page that fails its audit" {
   _ = engine.put([1], 7)
   engine.scribble(1, each(900, 3840, 4080, 4095), "x")
 
-  expect engine.file.save([1], engine.cache.pages) fails AuditFailed {}
+  expect engine.file.save([1], engine.cache.pages, engine.folder) fails AuditFailed {}
   expect io.read("db/pages.db") == before
 }
 

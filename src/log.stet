@@ -4,6 +4,7 @@
 // for each page. Those are saved all at once, by replacing the file. Each later frame is a batch of
 // entries, which were synced together.
 import bytes { Bytes }
+import file_details
 import io
 import ./address { Patch, RegionId }
 import ./frames
@@ -204,7 +205,7 @@ pub fn Writer.add(edit self, entry: Entry) {
   @entries = proof_only(@entries + [entry])
 }
 
-pub fn Writer.sync(edit self) {
+pub fn Writer.sync(edit self, folder: StoreFolder) {
   claim before io.File.write_at(file, _, _) { file.name.ends_with("pages.log") }
 
   // The batch is written after the last one, and then synced.
@@ -224,6 +225,12 @@ pub fn Writer.sync(edit self) {
     after io.File.write_at returned _ { io.File.sync returned _ }
   }
 
+  // It's seen to be the store's log both before and after.
+  claim before io.File.write_at(_, _, _) { StoreFolder.check_file returned _ }
+  claim if succeeds {
+    after io.File.sync returned _ { StoreFolder.check_file returned _ }
+  }
+
   claim if succeeds {
     @batch.is_empty() and @synced_body == old @synced_body + old @batch
   }
@@ -233,18 +240,27 @@ pub fn Writer.sync(edit self) {
   if @batch.is_empty() { return }
 
   frame = frames.wrap(@batch, @generation, @synced_size)
+  folder.check_file(:log, @file)
   @file.write_at(@synced_size, frame)
   @file.sync()
+  folder.check_file(:log, @file)
   @synced_size += frame.size
   @synced_body = proof_only(@synced_body + @batch)
   @batch.clear()
 }
 
+// Fails if the log has been moved aside, since it might be put back over a newer one. If it has
+// been deleted, only a new log can keep its orders.
+pub fn Writer.check_replaceable(self, folder: StoreFolder) {
+  if file_details.metadata_of(@file).links > 0 { folder.check_file(:log, @file) }
+}
+
 // Syncs the log and reads it all back. There has been no crash, so a bad last batch is damage.
-pub fn Writer.read_back(edit self) -> Contents {
+pub fn Writer.read_back(edit self, folder: StoreFolder) -> Contents {
   claim @entries == old @entries
 
-  @sync()
+  @sync(folder)
+  folder.check_file(:log, @file)
   contents = parse(@file.read_all())
   if contents.end != @synced_size { fail LogDamaged {} }
 

@@ -25,10 +25,10 @@ fn write_two_batches() -> (Size, Size) {
   first = writer.synced_size
   writer.add(entry(1))
   writer.add(entry(2))
-  writer.sync()
+  writer.sync(here())
   second = writer.synced_size
   writer.add(entry(3))
-  writer.sync()
+  writer.sync(here())
 
   (first, second)
 }

@@ -22,6 +22,13 @@ pub fn StoreFolder.check_path(self) {
   if not is_same(io.stat(@path), @held.stat()) { fail Moved { name: @held.name } }
 }
 
+// Fails unless this open file is still the store's. A write to it needs this before, since it may
+// be in another store by now, and after its sync, since a copy that has taken its name may lack
+// that.
+pub fn StoreFolder.check_file(self, which: StoreFile, file: io.File) {
+  if not is_same(@held.stat(@resolve(which)), file.stat()) { fail Moved { name: file.name } }
+}
+
 fn is_same(found: io.Stat?, held: io.Stat?) -> Bool {
   found is some(first) and held is some(second) and first.is_same_file(second)
 }
