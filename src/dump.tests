@@ -1,6 +1,6 @@
 // Dumps stores that have bad pages, through the real main.
-import server/scenarios { CommandResult, run_command }
-import ./main { failure, flip_bit, run }
+import server/scenarios { CommandResult, run_command, write_file }
+import ./main { contents, failure, flip_bit, mismatch, run, with_store }
 
 fn damaged(page: Int) -> Text {
   failure("the data file is damaged: page {page} fails its audit").stderr
@@ -17,5 +17,43 @@ test "dump goes on past damaged pages, and names each" with scenarios {
       stdout: "0:0 = 10\n2:0 = 12\n4:0 = 14\n",
       stderr: damaged(1) + damaged(3),
     }
+  })
+}
+
+type Fate = good | flipped(at: u16) | older | blank | misplaced
+
+test "whatever has become of each page, dump prints just the good ones and names the rest" (
+  fates: [Fate; 4],
+) with scenarios {
+  with_store(() => {
+    blank = contents("db/pages.db")
+    _ = run("order a: 0:0 = 1; 1:0 = 1; 2:0 = 1; 3:0 = 1")
+    older = contents("db/pages.db")
+    _ = run("order b: 0:3832 = 2; 1:3832 = 2; 2:3832 = 2; 3:3832 = 2")
+    saved = contents("db/pages.db")
+
+    var file = List<u8>(), expected = CommandResult {}
+    for page, fate in fates {
+      (source, from, error) = match fate {
+        :good => (saved, page, "")
+        :flipped(_) => (saved, page, damaged(page))
+        :older => (older, page, mismatch(page).stderr)
+        :blank => (blank, page, mismatch(page).stderr)
+        :misplaced => (saved, page ^ 1, damaged(page))
+      }
+
+      file.extend(source[from * 4096..(from + 1) * 4096])
+      if fate is :flipped(at) { file[page * 4096 + at % 4096] ^= 1 }
+      if fate is :good {
+        expected.stdout.add("{page}:0 = 1\n{page}:3832 = 2\n")
+      } else {
+        expected.exit_code = 1
+      }
+
+      expected.stderr.add(error)
+    }
+
+    write_file("db/pages.db", file)
+    expect run_command("dump db") == expected
   })
 }
