@@ -24,6 +24,7 @@
 11. A false `if` never undoes the steps before it, and no step after it has any effect, in a repair too.
 12. A reported order survives its store being moved, or a file being swapped for an identical copy,
     and no command changes a store that it didn't open.
+13. `dump` prints every good page, and nothing from a bad one.
 
 ## Other rules
 - An order that read no wrong byte is replayed: one that read the region before the scribble, read

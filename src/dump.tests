@@ -57,3 +57,14 @@ test "whatever has become of each page, dump prints just the good ones and names
     expect run_command("dump db") == expected
   })
 }
+
+test "a read that fails costs dump only that page" with scenarios {
+  with_store(() => {
+    _ = run("order a: 0:0 = 1; 1:0 = 1; 3:0 = 1")
+    expect simulate(replay: "error(Disk.read_at, 2, failed(other))", () => run_command("dump db"))
+      == CommandResult {
+        ..failure(`page 1 can't be read: "db/pages.db": the system reported an error`),
+        stdout: "0:0 = 1\n3:0 = 1\n",
+      }
+  })
+}

@@ -45,7 +45,7 @@ pub type Engine {
   _lock: io.Lock,
   folder: StoreFolder,
   limits: Limits,
-  file: DataFile,
+  pub readonly file: DataFile,
   writer: log.Writer,
   cache: Cache = Cache.new(),
   next_number: Size = 1,
@@ -350,11 +350,6 @@ pub fn Engine.dismiss(edit self, number: Size) {
 }
 
 pub fn Engine.sync(edit self) { @writer.sync(@folder) }
-
-// Calls `visit` with each page as the last checkpoint left it, once it has passed an audit.
-pub fn Engine.each_saved_page(self, visit: fn(PageNumber, Page)) {
-  for number in 0..@file.manifest.page_count { visit(u32(number), @file.read(u32(number))) }
-}
 
 // Plays the bug, by changing a page in memory behind the engine's back.
 pub fn Engine.scribble(edit self, number: PageNumber, offset: Size, bytes: [u8]) {

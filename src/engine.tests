@@ -27,9 +27,8 @@ fn Engine.carry(edit self, from: u32, to: u32) -> Commit {
 
 // Opens the store, and returns the byte at the start of each page in the data file.
 fn saved_bytes() -> List<u8> {
-  var found = List<u8>()
-  open("db").each_saved_page((_, page) => found.push(page.image[0]))
-  found
+  engine = open("db")
+  List.filled_by(4, number => engine.file.read(u32(number)).image[0])
 }
 
 test "what was synced is recovered, and the numbers carry on" {

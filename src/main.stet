@@ -58,30 +58,44 @@ fn list_dropped(folder: Path) {
   for order in orders { Console.print(session.describe(order)) }
 }
 
-fn dump(folder: Path) {
+// Returns the exit code, which is 1 if it had to leave out a page.
+fn dump(folder: Path) -> u8 {
   opened = engine.open(folder)
   session.remind(opened)
-  opened.each_saved_page((number, saved) => {
+
+  var exit_code: u8 = 0
+  for number in 0..opened.file.manifest.page_count {
+    saved = opened.file.read(u32(number)) catch e {
+      exit_code = match e {
+        data_file.DataFileError(damage) => io.report(1, "stray: {damage}")
+        io.Error(failure) => io.report(1, "stray: page {number} can't be read: {failure}")
+      }
+
+      continue
+    }
+
     for offset in 0..page.usable_size by 8 {
       value = Int.wrap(saved.image.load_le64(offset))
       if value != 0 { Console.print("{number}:{offset} = {value}") }
     }
-  })
+  }
+
+  exit_code
 }
 
-fn perform(command: Command) {
+fn perform(command: Command) -> u8 {
   match command {
     :create(folder, options) => store.create(folder.path(), options.pages)
     :run(folder, options) =>
       session.run(folder.path(), engine.Limits { cached_pages: options.cache }, io.stdin())
     :dropped(folder) => list_dropped(folder.path())
-    :dump(folder) => dump(folder.path())
+    :dump(folder) => return dump(folder.path())
   }
+
+  0
 }
 
 fn main() -> u8 {
   command = cli.read<Command>("stray") catch e { return cli.report(e) }
-  perform(command) catch e { return io.report(1, "stray: {e}") }
-
-  0
+  perform(command) catch e { io.report(1, "stray: {e}") }
 }

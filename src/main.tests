@@ -122,7 +122,7 @@ test "a page whose write the disk lost is reported" with scenarios {
     _ = run("order a: 0:0 = 1; 1:0 = 2")
     _ = run("order b: 2:0 = 3")
     write_file("db/pages.db", concat([blank[..4096], contents("db/pages.db")[4096..]]))
-    expect run_command("dump db") == mismatch(0)
+    expect run_command("dump db") == CommandResult { ..mismatch(0), stdout: "1:0 = 2\n2:0 = 3\n" }
   })
 }
 
