@@ -71,7 +71,7 @@ test "a run whose store is deleted leaves the next one of that name alone" with 
 }
 
 // Runs a command, and calls `disturb` just before one of its file operations. Each is tried.
-fn run_disturbed(command: Str, input: Str, disturb: concurrent fn()) -> CommandResult {
+pub fn run_disturbed(command: Str, input: Str, disturb: concurrent fn()) -> CommandResult {
   operation = each(1..=400)
   (result, disturbed) =
     sim.pause_at_file_operation(operation, 1m, () => run_command(command, input), _ => disturb())

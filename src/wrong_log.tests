@@ -1,6 +1,7 @@
 // Puts back a log that isn't the store's latest, and runs the real main.
 import server/scenarios { CommandResult, main_host, run_command, write_file }
 import ./main { contents, mismatch, printed, run, with_store }
+import ./moves { run_disturbed }
 
 // Commits an order that writes page 3, and fails to copy that page to the data file.
 fn interrupt_checkpoint(folder: Str, steps: Str = "3:0 = 100") {
@@ -24,5 +25,58 @@ test "a log from an interrupted checkpoint doesn't overwrite a newer page" with 
 
     write_file("db/pages.log", right)
     expect run_command("dump db") == printed("3:0 = 107")
+  })
+}
+
+test "whenever a log was copied, and from whichever store, looking through it harms no order"
+    with scenarios {
+  with_store(() => {
+    _ = run_command("create twin --pages 4")
+    source = each("db", "twin")
+    _ = run_disturbed("run {source}", "order mon: 2:0 = 100\n", () => {
+      write_file("backup", contents("{source}/pages.log"))
+    })
+
+    // It changes Monday's page, or another, or another after it has put Monday's back as it was.
+    _ = run("order tue: {each("2:0 += 7", "3:0 = 7", "2:0 = 0; 3:0 = 7")}")
+    (right, saved) = (contents("db/pages.log"), contents("db/pages.db"))
+    dumped = run_command("dump db")
+
+    write_file("db/pages.log", contents("backup"))
+    _ = run_command("dropped db")
+    result = run_command("dump db")
+    expect contents("db/pages.db") == saved
+    expect result.exit_code == 1 and result.stderr.contains("isn't as it was last saved")
+
+    write_file("db/pages.log", right)
+    expect run_command("dump db") == dumped
+  })
+}
+
+// What an interrupted write leaves in one of a page's eight sectors.
+type Sector = before | after | garbage(u8)
+
+test "whatever an interrupted checkpoint left of a page, the store recovers" (sectors: [Sector; 8])
+    with scenarios {
+  with_store(() => {
+    _ = run("order open: 3:0 = 1; 3:1000 = 1; 3:3832 = 1")
+    interrupt_checkpoint("db", "3:0 = 2; 3:1000 = 2; 3:3832 = 2")
+    (interrupted, before) = (contents("db/pages.log"), contents("db/pages.db"))
+    _ = run("")
+    after = contents("db/pages.db")
+
+    var left = copy before[..3 * 4096]
+    for sector in sectors {
+      at = left.size
+      left.extend(match sector {
+        :before => copy before[at..at + 512]
+        :after => copy after[at..at + 512]
+        :garbage(byte) => List.filled(512, byte)
+      })
+    }
+
+    write_file("db/pages.log", interrupted)
+    write_file("db/pages.db", each(before, left, after))
+    expect run_command("dump db") == printed("3:0 = 2\n3:1000 = 2\n3:3832 = 2")
   })
 }
