@@ -38,11 +38,13 @@ pub fn save(
   writer.check_replaceable(folder)
 
   dirty = cache.dirty.keys().sorted()
+  overwritten = Map.of(dirty, number => (number, file.manifest.fingerprint_of(number)))
   file.record(dirty, cache.pages)
   var head = Head { next_number, dropped, manifest: file.manifest }
   if not dirty.is_empty() {
     head.generation = log.new_generation()
     head.saved_pages = dirty
+    head.overwritten = overwritten
     log.replace(folder, head, cache.pages)
     interim = log.open(folder, head.generation)
     file.save(dirty, cache.pages, folder)
@@ -51,6 +53,7 @@ pub fn save(
 
   head.generation = log.new_generation()
   head.saved_pages = []
+  head.overwritten = Map()
   log.replace(folder, head, cache.pages)
   log.open(folder, head.generation)
 }

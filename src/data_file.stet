@@ -88,6 +88,33 @@ pub fn DataFile.read(self, number: PageNumber) -> Page {
   loaded
 }
 
+// Whether the file has a page here that's sound, and so was saved whole, but is none of these.
+fn DataFile.has_other_version(self, number: PageNumber, expected: [u32]) -> Bool {
+  image = read_image(@file, number)
+  not expected.has(fingerprint(image)) and passes_audit(image, number)
+}
+
+// Fails unless an interrupted checkpoint could have left these pages, given the fingerprints that
+// they had before it. Each has to be as it was, as the manifest has it, or torn.
+pub fn DataFile.check_interrupted(self, overwritten: Map<PageNumber, u32>) {
+  claim if succeeds {
+    every number, before in overwritten {
+      any read_image(_, at) returned image {
+        at == number
+          and (not passes_audit(image, number)
+            or fingerprint(image) == before
+            or fingerprint(image) == @manifest.fingerprint_of(number))
+      }
+    }
+  }
+
+  for number, before in overwritten {
+    if @has_other_version(number, [before, @manifest.fingerprint_of(number)]) {
+      fail DataFileError.wrong_version(number)
+    }
+  }
+}
+
 // Puts these of the pages in the manifest. That goes to the log before they're saved.
 pub fn DataFile.record(edit self, numbers: [PageNumber], pages: Map<PageNumber, Page>) {
   for number in numbers { @manifest.record(number, pages[number].image) }

@@ -160,7 +160,14 @@ fn Engine.rebuild(edit self, contents: log.Contents, suspects: [Suspect]) {
 
   claim if not contents.has_unreadable_end { warn_of_loss never called }
 
+  // The log's pages aren't copied over any that were saved after it.
+  claim before DataFile.save(_, _, _, _) {
+    contents.pages.is_empty()
+      or DataFile.check_interrupted(overwritten: contents.head.overwritten) returned _
+  }
+
   if not contents.pages.is_empty() {
+    @file.check_interrupted(contents.head.overwritten)
     @file.record(contents.head.saved_pages, contents.pages)
     @file.save(contents.head.saved_pages, contents.pages, @folder)
   }

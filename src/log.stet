@@ -18,6 +18,8 @@ pub data Head {
   saved_pages: List<PageNumber> = [],  // the pages whose frames follow
   dropped: List<Dropped> = [],         // the orders that need reentering, oldest first
   manifest: Manifest? = none,          // the data file, once `saved_pages` have been copied to it
+  // The fingerprint that each of `saved_pages` had before. An older release's log has none.
+  overwritten: Map<PageNumber, u32> = Map(),
 }
 
 // A transaction that a repair undid. `region` has the wrong byte that's blamed, and `after` is the

@@ -1,7 +1,9 @@
 // Puts back a log that isn't the store's latest, and runs the real main.
 import server/scenarios { CommandResult, main_host, run_command, write_file }
+import ./log
 import ./main { contents, mismatch, printed, run, with_store }
 import ./moves { run_disturbed }
+import ./store_folder
 
 // Commits an order that writes page 3, and fails to copy that page to the data file.
 fn interrupt_checkpoint(folder: Str, steps: Str = "3:0 = 100") {
@@ -78,5 +80,17 @@ test "whatever an interrupted checkpoint left of a page, the store recovers" (se
     write_file("db/pages.log", interrupted)
     write_file("db/pages.db", each(before, left, after))
     expect run_command("dump db") == printed("3:0 = 2\n3:1000 = 2\n3:3832 = 2")
+  })
+}
+
+test "a checkpoint that an older release left unfinished is taken on trust" with scenarios {
+  with_store(() => {
+    _ = run("order open: 3:0 = 1")
+    interrupt_checkpoint("db")
+    found = log.parse(contents("db/pages.log"))
+    head = log.Head { ..found.head, overwritten: Map() }
+    main_host().run_function(() => log.replace(store_folder.open("db"), head, found.pages))
+
+    expect run_command("dump db") == printed("3:0 = 100")
   })
 }
