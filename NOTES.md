@@ -25,6 +25,8 @@
 12. A reported order survives its store being moved, or a file being swapped for an identical copy,
     and no command changes a store that it didn't open.
 13. `dump` prints every good page, and nothing from a bad one.
+14. Putting back the wrong log and then running `dump` or `dropped` never destroys saved orders, outside
+    the limits in README.md.
 
 ## Other rules
 - An order that read no wrong byte is replayed: one that read the region before the scribble, read
@@ -52,7 +54,9 @@
 - If the log is deleted during a run, the next order or repair stops the run. But a checkpoint that
   comes first makes a new log.
 - A store keeps the number of pages that it was created with.
-- Every command first recovers a store that wasn't stopped cleanly, which may drop orders.
+- Every command first recovers a store that wasn't stopped cleanly, which may drop orders. But if a
+  sound page doesn't match the log, only `run` saves that recovery, or discards the log's unreadable end
+  and warns of it. It has to be able to, since a write that the disk lost looks the same as a wrong log.
 - A checkpoint also happens between lines when the log passes 64 MiB, or more pages are in memory
   than `--cache` allows (16,384, or 64 MiB, by default). In the second case the cache is emptied.
 - An order that would write to a damaged region sets off the repair first, and then runs on the

@@ -94,6 +94,19 @@ fn DataFile.has_other_version(self, number: PageNumber, expected: [u32]) -> Bool
   not expected.has(fingerprint(image)) and passes_audit(image, number)
 }
 
+// Whether any page but these is sound, and isn't the one in the manifest. It reads the whole file.
+pub fn DataFile.has_unexpected_page(self, except: [PageNumber]) -> Bool {
+  skipped = Set.of(except)
+  for index in 0..@manifest.page_count {
+    number = u32(index)
+    if not skipped.has(number) and @has_other_version(number, [@manifest.fingerprint_of(number)]) {
+      return true
+    }
+  }
+
+  false
+}
+
 // Fails unless an interrupted checkpoint could have left these pages, given the fingerprints that
 // they had before it. Each has to be as it was, as the manifest has it, or torn.
 pub fn DataFile.check_interrupted(self, overwritten: Map<PageNumber, u32>) {

@@ -45,7 +45,7 @@ pub type Engine {
   _lock: io.Lock,
   folder: StoreFolder,
   limits: Limits,
-  pub readonly file: DataFile,
+  file: DataFile,
   writer: log.Writer,
   cache: Cache = Cache.new(),
   next_number: Size = 1,
@@ -101,10 +101,14 @@ pub fn open(path: Path, limits: Limits = Limits {}) -> Engine {
     last log.parse returned parsed and identical(contents, parsed)
   }
 
-  folder = store.find(path)
-  lock = store.lock(folder)
-  contents = log.parse(log.read(folder))
-  file = data_file.open(folder, contents.head.manifest)
+  recover(store.open(store.find(path)), limits)
+}
+
+pub fn recover(take opened: store.Opened, limits: Limits) -> Engine {
+  claim if succeeds { Engine.rebuild returned _ }
+  claim before Engine.rebuild(_, replayed, _) { identical(replayed, opened.contents) }
+
+  store.Opened { folder, lock, contents, file } = take opened
 
   // A killed process may have replaced the log without making its name durable.
   folder.held.sync()
@@ -212,6 +216,9 @@ pub fn Engine.take_repairs(edit self) -> List<Repair> { replace(edit @repairs, [
 pub fn Engine.dropped_orders(self) -> List<Dropped> {
   @dropped.values().sorted_by(order => order.number)
 }
+
+// Returns the data file as the last checkpoint left it, and the lock that keeps it so.
+pub fn Engine.into_file(take self) -> (io.Lock, DataFile) { (take @_lock, take @file) }
 
 fn Engine.load(edit self, number: PageNumber) {
   if @cache.pages.has(number) { return }

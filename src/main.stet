@@ -9,6 +9,7 @@ import ./manifest { PageCount }
 import ./page
 import ./session
 import ./store
+import ./view
 
 // A page that fails its audit never reaches the data file. The program has no other way to change a
 // file than those listed here, so it can't resize one, add to one, or rename or copy one over it.
@@ -54,18 +55,18 @@ Create is cli.Cli { pages as "--pages N" }
 Run is cli.Cli { cache as "--cache PAGES" }
 
 fn list_dropped(folder: Path) {
-  orders = engine.open(folder).dropped_orders()
+  orders = view.open(folder).into_dropped()
   for order in orders { Console.print(session.describe(order)) }
 }
 
 // Returns the exit code, which is 1 if it had to leave out a page.
 fn dump(folder: Path) -> u8 {
-  opened = engine.open(folder)
-  session.remind(opened)
+  opened = view.open(folder)
+  session.remind(opened.dropped.size)
 
   var exit_code: u8 = 0
-  for number in 0..opened.file.manifest.page_count {
-    saved = opened.file.read(u32(number)) catch e {
+  for number in 0..opened.page_count() {
+    saved = opened.page(u32(number)) catch e {
       exit_code = match e {
         data_file.DataFileError(damage) => io.report(1, "stray: {damage}")
         io.Error(failure) => io.report(1, "stray: page {number} can't be read: {failure}")

@@ -48,7 +48,7 @@ pub fn run(folder: Path, limits: Limits, take input: io.Reader) {
   }
 
   session.checkpoint()
-  remind(session.engine)
+  remind(session.engine.dropped.size)
 }
 
 // Buffers all of the next line, and returns false if the input ends first. `read_line` doesn't say.
@@ -63,9 +63,9 @@ fn wait_for_newline(edit input: io.Reader) -> Bool {
 }
 
 // A repair's own report is lost if the process is killed just after it, so later runs say this.
-pub fn remind(engine: Engine) {
-  if engine.dropped.is_empty() { return }
-  count = engine.dropped.size.with_noun("order", "orders")
+pub fn remind(dropped_count: Size) {
+  if dropped_count == 0 { return }
+  count = dropped_count.with_noun("order", "orders")
   io.print_error("stray: {count} to reenter, which `stray dropped` lists")
 }
 

@@ -1,7 +1,7 @@
 // The folder that holds a store's files.
 import file_changes
 import io
-import ./data_file
+import ./data_file { DataFile }
 import ./log
 import ./manifest { Manifest, PageCount }
 import ./store_folder { StoreFile, StoreFolder }
@@ -57,10 +57,19 @@ pub fn find(path: Path) -> StoreFolder {
   folder
 }
 
-// Keeps other processes out until the result is dropped, and clears away what a killed one left.
-pub fn lock(folder: StoreFolder) -> io.Lock {
-  held = lock_folder(folder)
-  _ = file_changes.remove_temps(folder.path)
+// A store as its last process left it. Other processes are kept out until `lock` is dropped.
+pub data Opened { folder: StoreFolder, lock: io.Lock, contents: log.Contents, file: DataFile }
 
-  held
+// Changes nothing, except to clear away a killed process's temporary files.
+pub fn open(take folder: StoreFolder) -> Opened {
+  claim if succeeds {
+    last log.parse returned parsed and identical(result.contents, parsed)
+  }
+
+  lock = lock_folder(folder)
+  _ = file_changes.remove_temps(folder.path)
+  contents = log.parse(log.read(folder))
+  file = data_file.open(folder, contents.head.manifest)
+
+  Opened { folder, lock, contents, file }
 }

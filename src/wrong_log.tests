@@ -94,3 +94,25 @@ test "a checkpoint that an older release left unfinished is taken on trust" with
     expect run_command("dump db") == printed("3:0 = 100")
   })
 }
+
+test "a page whose write the disk lost doesn't keep a store from recovering" with scenarios {
+  with_store(() => {
+    blank = contents("db/pages.db")
+    _ = run("order a: 0:0 = 1")
+    write_file("db/pages.db", blank)
+    _ = run("order b: 1:0 = 2\nscribble 2:0 05\norder c: 3:0 = 2:0\ncrash")
+
+    listed = "dropped 3 c: 3:0 = 2:0  # read stray bytes in 2:0-63"
+    dumped = CommandResult {
+      exit_code: 1,
+      stdout: "1:0 = 2\n",
+      stderr: "stray: 1 order to reenter, which `stray dropped` lists\n{mismatch(0).stderr}",
+    }
+
+    // Only `run` saves the recovery, since it might be the log that's wrong.
+    expect run_command("dump db") == dumped and run_command("dropped db") == printed(listed)
+    expect contents("db/pages.db") == blank
+    expect run("").stdout == "{listed}\nrepaired: 1 replayed, 1 dropped\n"
+    expect run_command("dump db") == dumped and run_command("dropped db") == printed(listed)
+  })
+}
