@@ -551,6 +551,49 @@ test "two commands at once act as if one ran after the other" (
   })
 }
 
+test "a run that's waiting for its first input keeps no command out, whenever it starts"
+    with scenarios {
+  with_store(() => {
+    _ = run("{shop}{each("", "crash")}")
+    operation = each(1..=100)
+    (listed, started) = sim.pause_at_file_operation(
+      operation,
+      1m,
+      () => run_command("dropped db"),
+      _ => start_idle_run(),
+    )
+
+    if operation == 100 { expect started is none }  // So none was left out.
+    process = started else start_idle_run()
+    expect listed == printed(shop_drops) and run_command("dropped db") == listed
+
+    // It has the store to itself from its first byte on.
+    process.type_text("re")
+    expect process.wait_for_exit(1s) is none
+    expect run_command(each("dropped db", "run db")) == failure("the store is in use")
+
+    process.type_text("enter 3\nreenter 5\n")
+    process.close_input()
+    expect process.wait_for_exit(1s) == 0
+    expect process.stdout() == "committed 6 bo: 750\ncommitted 7 till: 1250\n"
+  })
+}
+
+fn start_idle_run() -> scenarios.HostProcess {
+  process = scenarios.start_command("run db")
+  expect process.wait_for_exit(1s) is none
+  process
+}
+
+test "a run reports a missing store without waiting for input" with scenarios {
+  with_store(() => {
+    write_file("empty/notes", "")
+    process = scenarios.start_command("run {each("nowhere", "empty", "empty/notes")}")
+    expect process.wait_for_exit(1s) == 1
+    expect process.stderr() == "stray: there's no store in that folder\n"
+  })
+}
+
 test "a damaged log is reported, and left as it is" with scenarios {
   with_store(() => {
     flip_bit("db/pages.log", 20)
