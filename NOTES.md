@@ -47,7 +47,9 @@
   replay the log for it. An order that read it in between survives with its wrong result, which can
   get a later one refused. But a crash, or a repair for another reason, before the next checkpoint
   does adjust or drop that order.
-- A store has one process at a time. Another fails at once with "the store is in use".
+- A store has one process at a time. Another fails at once with "the store is in use", or for `run`
+  as soon as its input starts or ends. That's also when `run` recovers a store, or finds it damaged.
+- A `run` keeps to the folder that it found when it began, even if that's moved before any input comes.
 - `create` refuses a folder that has a pages.db, or a pages.log other than one that has never had
   an order, as an interrupted `create` leaves.
 - Either file may be a link to another in the store's folder. Moving such a store may stop its run.

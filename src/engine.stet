@@ -94,14 +94,14 @@ pub spec fn Engine.is_current(self, transaction: Transaction) -> Bool {
 }
 
 // Opens a store, and recovers it if its last process didn't stop cleanly.
-pub fn open(path: Path, limits: Limits = Limits {}) -> Engine {
+pub fn open(take folder: StoreFolder, limits: Limits = Limits {}) -> Engine {
   // The log that it finds is always replayed.
   claim if succeeds { Engine.rebuild returned _ }
   claim before Engine.rebuild(_, contents, _) {
     last log.parse returned parsed and identical(contents, parsed)
   }
 
-  recover(store.open(store.find(path)), limits)
+  recover(store.open(folder), limits)
 }
 
 pub fn recover(take opened: store.Opened, limits: Limits) -> Engine {

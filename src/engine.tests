@@ -5,9 +5,11 @@ import ./helpers { patch, span }
 
 with Fs, Disk, FileInfo, FileControl = FakeDisk.new(), Stderr = FakeStderr.new()
 
+fn open_db(limits: Limits = Limits {}) -> Engine { open(store.find("db"), limits) }
+
 fn new_store(limits: Limits = Limits {}) -> Engine {
   store.create("db", 4)
-  open("db", limits)
+  open_db(limits)
 }
 
 // Commits a transaction that writes a byte at the start of each of these pages.
@@ -27,7 +29,7 @@ fn Engine.carry(edit self, from: u32, to: u32) -> Commit {
 
 // Opens the store, and returns the byte at the start of each page in the data file.
 fn saved_bytes() -> List<u8> {
-  engine = open("db")
+  engine = open_db()
   List.filled_by(4, number => engine.file.read(u32(number)).image[0])
 }
 
@@ -41,7 +43,7 @@ test "what was synced is recovered, and the numbers carry on" {
   _ = take engine
 
   expect saved_bytes() == [7, 8, 8, 0]
-  var reopened = open("db")
+  var reopened = open_db()
   expect reopened.put([3], 9) == :committed(3)
 }
 
@@ -91,7 +93,7 @@ test "a long log is emptied by a checkpoint" {
 
 test "a store has one user at a time, and only its own pages" {
   var engine = new_store()
-  expect open("db") fails store.StoreError.in_use
+  expect open_db() fails store.StoreError.in_use
   expect engine.put([4], 1) fails NoSuchPage { number: 4 }
 }
 
@@ -127,13 +129,13 @@ test "a checkpoint repairs a scribble, and drops just what it influenced" {
   _ = take engine
 
   expect saved_bytes() == [5, 6, 0, 6]
-  expect open("db").dropped.values() == spread_drops()
+  expect open_db().dropped.values() == spread_drops()
 }
 
 test "a scribble is traced even if the process dies before any audit" {
   _ = store_with_spread_damage()
 
-  var engine = open("db")
+  var engine = open_db()
   expect engine.take_repairs() == [Repair { suspects: [], replayed: 4, dropped: spread_drops() }]
   _ = take engine
   expect saved_bytes() == [5, 6, 0, 6]
@@ -147,11 +149,11 @@ test "power cuts in a repair, and then in its recovery, change nothing" {
   Disk.restart(each(0..2))
 
   Disk.power_loss_after = each(0..20)
-  _ = open("db") catch _ {}
+  _ = open_db() catch _ {}
   Disk.restart(2)
 
   expect saved_bytes() == [5, 6, 0, 6]
-  expect open("db").dropped.values() == spread_drops()
+  expect open_db().dropped.values() == spread_drops()
 }
 
 test "a write to a damaged region sets off a repair, and can then be run again" {
@@ -195,14 +197,14 @@ test "damage that runs from an earlier batch to the log's end isn't taken for a 
   whole = io.read("db/pages.log")
   damaged = concat([whole[..first_end - 1], List.filled(whole.size - first_end + 1, u8(0xee))])
   io.save("db/pages.log", damaged)
-  expect open("db") fails log.LogDamaged {}
+  expect open_db() fails log.LogDamaged {}
   expect io.read("db/pages.log") == damaged
 }
 
 // Returns the log of a new store that has had `checkpoints`, and then has committed one order.
 fn log_after(folder: Path, checkpoints: Int) -> List<u8> {
   store.create(folder, 4)
-  var engine = open(folder)
+  var engine = open(store.find(folder))
   for _ in 0..checkpoints {
     _ = engine.put([0], 6)
     engine.checkpoint()
@@ -251,7 +253,7 @@ test "a recovery that can't write its warning leaves the log for one that can" {
   io.save("db/pages.log", damaged)
 
   Stderr.write.answer_next(:failed(each(:full, :closed, :too_many)))
-  expect open("db") fails io.Error { .. }
+  expect open_db() fails io.Error { .. }
   expect io.read("db/pages.log") == damaged
 
   expect saved_bytes() == [7, 0, 0, 0]
@@ -266,7 +268,7 @@ test "a log that skips or repeats a transaction is refused, and nothing is saved
   _ = take engine
   before = (io.read("db/pages.log"), io.read("db/pages.db"))
 
-  expect open("db") fails log.LogDamaged {}
+  expect open_db() fails log.LogDamaged {}
   expect (io.read("db/pages.log"), io.read("db/pages.db")) == before
 }
 
@@ -280,7 +282,7 @@ test "an entry that its own order couldn't have made is refused, and nothing is 
   _ = take engine
   before = (io.read("db/pages.log"), io.read("db/pages.db"))
 
-  expect open("db") fails log.LogDamaged {}
+  expect open_db() fails log.LogDamaged {}
   expect (io.read("db/pages.log"), io.read("db/pages.db")) == before
 }
 

@@ -54,6 +54,7 @@ Command is cli.Cli
 Create is cli.Cli { pages as "--pages N" }
 Run is cli.Cli { cache as "--cache PAGES" }
 
+// It lets go of the store before it prints, so that the list can be piped to `run`.
 fn list_dropped(folder: Path) {
   orders = view.open(folder).into_dropped()
   for order in orders { Console.print(session.describe(order)) }

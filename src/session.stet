@@ -5,6 +5,7 @@ import ./engine { Engine, Limits, NoSuchPage, Repair }
 import ./log { Dropped }
 import ./orders
 import ./script { Line, Order, SyntaxError }
+import ./store
 
 type Session {
   engine: Engine,
@@ -19,9 +20,13 @@ pub BadLine is Shown {
 }
 
 // A bad line ends the run, and the orders before it stand.
-pub fn run(folder: Path, limits: Limits, take input: io.Reader) {
+pub fn run(path: Path, limits: Limits, take input: io.Reader) {
   // Nothing is reported except by `flush`, which makes it durable first.
   claim never uses Stdout except [Session.flush]
+
+  // The input may come from `dropped`, which has the store until it begins to print.
+  folder = store.find(path)
+  _ = input.fill(1)
 
   var session = Session { engine: engine.open(folder, limits) }, line_number: Size = 0
   session.note_repairs()
