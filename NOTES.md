@@ -1,10 +1,9 @@
 # Notes
 
 ## Open questions
-- **What if an `if` comes out the other way in a repair?** The ticket doesn't say. The order is
-  dropped if that changes which steps run, even if those are only `need` and `if` steps. Giving or
-  taking back the extra without a word would change what the customer got, and could get an order
-  dropped that rule 3 protects. A last `if` has no steps to skip, so it may come out either way.
+- **Should `run` check the whole data file before it recovers a store,** as `dump` and `dropped` do? It
+  doesn't, so a wrong log that fits each page it uses can still spoil those pages under `run`. Refusing
+  would shut a store for good after one lost write and a crash, and each recovery would read every page.
 
 ## Rules that must always hold
 1. A page that fails its audit never reaches the data file.

@@ -161,3 +161,29 @@ test "a skipped step doesn't touch a damaged region" with scenarios {
     expect run_command("dump stall") == printed("3:0 = 1")
   })
 }
+
+test "giving back the last biscuit drops a later sale that found none" with scenarios {
+  scenarios.run(main.main, autostart: false, () => {
+    expect run_command("create stall --pages 2") == CommandResult {}
+
+    script = """
+      order open: 0:0 = 250; 1:0 = 10; 1:64 = 1
+      scribble 0:0 01
+      order ann: 1:0 -= 1; 0:64 += 0:0; if 1:64 >= 1; 1:64 -= 1
+      order bo: 1:0 -= 1; if 1:64 >= 1; 1:64 -= 1
+      order van: 1:0 += 5
+      crash
+      """
+    listed = """
+      dropped 2 ann: 1:0 -= 1; 0:64 += 0:0; if 1:64 >= 1; 1:64 -= 1  # read stray bytes in 0:0-63
+      dropped 3 bo: 1:0 -= 1; if 1:64 >= 1; 1:64 -= 1  # read 1:64-127 after 2 wrote there
+      """
+    expect run(script)
+      == printed("committed 1 open\ncommitted 2 ann\ncommitted 3 bo\ncommitted 4 van")
+    expect run_command("run stall").stdout
+      == "{listed}\nrepaired: 1 replayed, 1 adjusted, 2 dropped\n"
+    expect run_command("dropped stall") == printed(listed)
+    expect run("reenter 2\nreenter 3") == printed("committed 5 ann\ncommitted 6 bo")
+    expect run_command("dump stall") == printed("0:0 = 250\n0:64 = 250\n1:0 = 13")
+  })
+}
