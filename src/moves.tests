@@ -202,6 +202,24 @@ test "whenever a file is swapped for a copy, the store has each reported order" 
   })
 }
 
+test "whenever a file is moved aside, the copy that follows it has each reported order"
+    with scenarios {
+  with_store(() => {
+    _ = run("order mon: 0:0 = 100\ncrash")
+    path: Path = if each(false, true) { "db/pages.db" } else { "db/pages.log" }
+
+    // The copy is slow. It may have made an empty file, but has no bytes until the run is over.
+    has_begun = each(false, true)
+    result = run_disturbed("run db", busy_day, () => {
+      move(path, "kept")
+      if has_begun { scenarios.write_file(path.display(), "") }
+    })
+
+    scenarios.write_file(path.display(), contents("kept"))
+    check_has_orders("db", "0:0 = 100", result)
+  })
+}
+
 test "whatever a run does next, it changes neither store once their files have changed places"
     with scenarios {
   with_store(() => {
