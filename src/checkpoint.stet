@@ -35,25 +35,18 @@ pub fn save(
   claim if succeeds { log.replace returned _ and result.entries.is_empty() }
 
   file.check_in_place(folder)
-  writer.check_replaceable(folder)
 
   dirty = cache.dirty.keys().sorted()
   overwritten = Map.of(dirty, number => (number, file.manifest.fingerprint_of(number)))
   file.record(dirty, cache.pages)
   var head = Head { next_number, dropped, manifest: file.manifest }
-  if not dirty.is_empty() {
-    head.generation = log.new_generation()
-    head.saved_pages = dirty
-    head.overwritten = overwritten
-    log.replace(folder, head, cache.pages)
-    interim = log.open(folder, head.generation)
-    file.save(dirty, cache.pages, folder)
-    interim.check_replaceable(folder)
-  }
-
   head.generation = log.new_generation()
-  head.saved_pages = []
-  head.overwritten = Map()
-  log.replace(folder, head, cache.pages)
-  log.open(folder, head.generation)
+  if dirty.is_empty() { return writer.hand_over(folder, head, cache.pages) }
+
+  head = Head { ..head, saved_pages: dirty, overwritten }
+  interim = writer.hand_over(folder, head, cache.pages)
+  file.save(head.saved_pages, cache.pages, folder)
+
+  head = Head { ..head, generation: log.new_generation(), saved_pages: [], overwritten: Map() }
+  interim.hand_over(folder, head, cache.pages)
 }

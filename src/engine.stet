@@ -112,7 +112,7 @@ pub fn recover(take opened: store.Opened, limits: Limits) -> Engine {
 
   // A killed process may have replaced the log without making its name durable.
   folder.held.sync()
-  writer = log.open(folder, contents.head.generation)
+  writer = log.open(folder, contents.head.generation, contents.size)
   var engine = Engine { _lock: lock, folder, limits, file, writer }
   engine.rebuild(contents, [])
 
@@ -400,7 +400,7 @@ pub fn Engine.audit(edit self) {
   contents = @writer.read_back(@folder)
   @file.check_in_place(@folder)
   @file = data_file.open(@folder, contents.head.manifest)
-  @writer = log.open(@folder, contents.head.generation)
+  @writer = log.open(@folder, contents.head.generation, contents.size)
   @cache = Cache.new()
   @checkpoint_number = @next_number
   @unchecked_reads.clear()

@@ -4,13 +4,12 @@
 // for each page. Those are saved all at once, by replacing the file. Each later frame is a batch of
 // entries, which were synced together.
 import bytes { Bytes }
-import file_details
 import io
 import ./address { Patch, RegionId }
 import ./frames
 import ./manifest { Manifest }
 import ./page { Page, PageNumber }
-import ./store_folder { StoreFolder }
+import ./store_folder { Moved, StoreFolder, name_count }
 
 pub data Head {
   generation: u64 = 1,                 // tells this log's frames from any other's
@@ -65,6 +64,7 @@ pub type Contents {
   pub readonly is_bare: Bool,
   // True if there are bytes after the last whole frame, which replacing the log would discard.
   pub readonly has_unreadable_end: Bool,
+  pub readonly size: Size,
   // Where the last whole frame ends.
   end: Size,
   // The batches, one after another.
@@ -94,7 +94,15 @@ pub fn parse(log: [u8]) -> Contents {
   while next_frame(log, head.generation, edit offset) is some(batch) { body.extend(batch) }
   if frames.has_frame_after(log, head.generation, offset) { fail LogDamaged {} }
 
-  Contents { head, pages, is_bare, has_unreadable_end: offset < log.size, end: offset, body }
+  Contents {
+    head,
+    pages,
+    is_bare,
+    has_unreadable_end: offset < log.size,
+    size: log.size,
+    end: offset,
+    body,
+  }
 }
 
 // Reads the entry that starts at `at` in the body, and moves `at` past it.
@@ -147,7 +155,8 @@ pub proof fn splits_at(entries: [Entry], done: Int) {
 }
 
 // Replaces the log with a checkpoint, all or nothing. `pages` has those that the head names.
-pub fn replace(folder: StoreFolder, head: Head, pages: Map<PageNumber, Page>) {
+// Returns the new log's size.
+pub fn replace(folder: StoreFolder, head: Head, pages: Map<PageNumber, Page>) -> Size {
   claim before io.Folder.save_with(_, place, _, durable, _) {
     durable
       and last StoreFolder.resolve(_, which) returned found
@@ -157,17 +166,20 @@ pub fn replace(folder: StoreFolder, head: Head, pages: Map<PageNumber, Page>) {
 
   claim if succeeds { io.Folder.save_with returned _ }
 
+  var offset: Size = 0
   folder.held.save_with(folder.resolve(:log), fill: add => {
     first = frames.wrap(bytes.encode(head), head_generation, 0)
     add(first)
 
-    var offset = first.size
+    offset = first.size
     for number in head.saved_pages {
       frame = frames.wrap(pages[number].audited_image(number), head.generation, offset)
       add(frame)
       offset += frame.size
     }
   })
+
+  offset
 }
 
 // Adds entries to a log that's bare. One with anything else in it has to be replaced first, since
@@ -185,11 +197,12 @@ pub type Writer {
   claim spells(@synced_body + @batch, @entries)
   claim @file.name.ends_with("pages.log")
 
-pub fn open(folder: StoreFolder, generation: u64) -> Writer {
+// Opens the log that was just read or written. One of another size is a copy that's under way.
+pub fn open(folder: StoreFolder, generation: u64, size: Size) -> Writer {
   claim if succeeds { result.entries.is_empty() }
 
   file = folder.open_file(:log)
-  size = file.size()
+  if file.size() != size { fail Moved { name: file.name } }
   Writer { file, generation, bare_size: size, synced_size: size }
 }
 
@@ -251,10 +264,26 @@ pub fn Writer.sync(edit self, folder: StoreFolder) {
   @batch.clear()
 }
 
-// Fails if the log has been moved aside, since it might be put back over a newer one. If it has
-// been deleted, only a new log can keep its orders.
-pub fn Writer.check_replaceable(self, folder: StoreFolder) {
-  if file_details.metadata_of(@file).links > 0 { folder.check_file(:log, @file) }
+// Replaces this log with a checkpoint, and returns the new one's writer.
+//
+// It fails if this log was moved aside, even at the last moment, since it might be put back over a
+// newer one. But if it has been deleted, only a new log can keep its orders.
+pub fn Writer.hand_over(
+  self,
+  folder: StoreFolder,
+  head: Head,
+  pages: Map<PageNumber, Page>,
+) -> Writer {
+  claim if succeeds { result.entries.is_empty() }
+
+  names = name_count(@file)
+  if names > 0 { folder.check_file(:log, @file) }
+  size = replace(folder, head, pages)
+  if names > 0 and name_count(@file) == names and folder.shows_deletions() {
+    fail Moved { name: @file.name }
+  }
+
+  open(folder, head.generation, size)
 }
 
 // Syncs the log and reads it all back. There has been no crash, so a bad last batch is damage.

@@ -20,8 +20,7 @@ fn entries_in(log: [u8]) -> List<Entry> {
 
 // Writes entries 1 and 2 in one batch and 3 in another, and returns where each batch begins.
 fn write_two_batches() -> (Size, Size) {
-  replace(here(), Head {}, Map())
-  var writer = open(here(), 1)
+  var writer = open(here(), 1, replace(here(), Head {}, Map()))
   first = writer.synced_size
   writer.add(entry(1))
   writer.add(entry(2))
@@ -61,14 +60,14 @@ test "a last batch that a power cut left as zeros is discarded" {
   // In each generation there's an offset where the checksum of a header of zeros is 0.
   expect frames.wrap([], 82_739, 22_595) == List.filled(frames.header_size, u8(0))
 
-  replace(here(), Head { generation: 82_739 }, Map())
+  _ = replace(here(), Head { generation: 82_739 }, Map())
   expect entries_in(io.read("./pages.log") + List.filled(30_000, u8(0))) == []
 }
 
 test "a checkpoint's pages read back, and a damaged page leaves the old log in place" {
   head = Head { generation: 9, saved_pages: [5] }
   var pages = Map.of_pairs([(u32(5), Page.blank(5))])
-  replace(here(), head, pages)
+  _ = replace(here(), head, pages)
   saved = io.read("./pages.log")
   expect parse(saved).head == head and parse(saved).pages == pages
   expect parse(saved[..saved.size - 1]) fails LogDamaged {}

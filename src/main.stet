@@ -26,6 +26,7 @@ claim never uses files except [
   io.make_folders,
   io.Folder.lock,
   file_changes.remove_temps,
+  file_changes.create_unnamed,
 ]
 
 // Only these functions put bytes in a file. Each claims that those are an audited page in its own

@@ -43,7 +43,7 @@ pub fn create(path: Path, page_count: PageCount) {
 
   // The data file comes last, since the store exists as soon as that does.
   head = log.Head { generation: log.new_generation(), manifest: Manifest { page_count } }
-  log.replace(folder, head, Map())
+  _ = log.replace(folder, head, Map())
   data_file.create(folder, page_count)
 }
 

@@ -1,5 +1,7 @@
 // A store's folder, held open. Its path may come to lead to another store, so a command finds the
 // folder once, and reaches each file through this.
+import file_changes
+import file_details
 import io
 
 pub type StoreFolder { pub readonly held: io.Folder, pub readonly path: Path }
@@ -31,6 +33,14 @@ pub fn StoreFolder.check_file(self, which: StoreFile, file: io.File) {
 
 fn is_same(found: io.Stat?, held: io.Stat?) -> Bool {
   found is some(first) and held is some(second) and first.is_same_file(second)
+}
+
+// It's 0 once the file has been deleted or replaced, and a move doesn't change it.
+pub fn name_count(file: io.File) -> Int { file_details.metadata_of(file).links }
+
+// Some disks, such as NFS, keep a hidden name for a deleted file while it's open.
+pub fn StoreFolder.shows_deletions(self) -> Bool {
+  name_count(file_changes.create_unnamed(@path)) == 0
 }
 
 pub fn StoreFolder.path_of(self, which: StoreFile) -> Path {

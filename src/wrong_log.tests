@@ -89,7 +89,7 @@ test "a checkpoint that an older release left unfinished is taken on trust" with
     interrupt_checkpoint("db")
     found = log.parse(contents("db/pages.log"))
     head = log.Head { ..found.head, overwritten: Map() }
-    main_host().run_function(() => log.replace(store_folder.open("db"), head, found.pages))
+    _ = main_host().run_function(() => log.replace(store_folder.open("db"), head, found.pages))
 
     expect run_command("dump db") == printed("3:0 = 100")
   })
