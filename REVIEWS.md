@@ -1,5 +1,8 @@
 # Reviews
 
+The three bugs below have since been fixed, and the owner has settled gaps 6, 7 and 10. README.md says
+what holds today.
+
 ## 2027-01-09, of ff47839
 
 ### Bug: moving a store during a run, and putting another in its place, wrecks both

@@ -52,6 +52,8 @@ pub fn StoreFolder.path_of(self, which: StoreFile) -> Path {
 
 // Returns where in the folder a file really is, since its name may be a link.
 pub fn StoreFolder.resolve(self, which: StoreFile) -> Text {
+  claim if succeeds { io.real_path called or result == which.file_name }
+
   if @held.stat(which.file_name)?.kind is not some(:link) { return which.file_name }
 
   target = io.real_path(@path_of(which))

@@ -21,6 +21,7 @@ pub type View {
 }
 
 pub fn open(path: Path) -> View {
+  claim if succeeds { repair.replay returned _ }
   claim before engine.recover(opened, _) {
     opened.contents.is_bare or DataFile.has_unexpected_page returned false
   }
