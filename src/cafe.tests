@@ -1,18 +1,10 @@
 // A day at a cafe, through the real main. Page 0 has the prices, page 1 the stock, page 2 the
 // bills, and 3:0 the takings.
 import server/scenarios { run_command }
-import ./main
-
-fn check(command: Str, input: Str, expected: Str) {
-  result = run_command("{command} cafe", input: "{input}\n")
-  expect result.exit_code == 0
-  expect result.stdout == "{expected}\n"
-}
+import ./machine { printed, run, with_store }
 
 test "the sales that only moved a running total are kept" with scenarios {
-  scenarios.run(main.main, autostart: false, () => {
-    expect run_command("create cafe") == scenarios.CommandResult {}
-
+  with_store(pages: 256, () => {
     wrong_price = """
       order open: 0:0 = 250; 0:8 = 400; 1:0 = 10; 1:64 = 10
       scribble 0:0 01
@@ -41,7 +33,7 @@ test "the sales that only moved a running total are kept" with scenarios {
       repaired: 1 replayed, 2 adjusted, 4 dropped
       committed 8 look: 9 9 400
       """
-    check("run", wrong_price, after_wrong_price)
+    expect run(wrong_price) == printed(after_wrong_price, to_reenter: 4)
 
     wrong_delivery = """
       scribble 0:8 0100
@@ -67,7 +59,7 @@ test "the sales that only moved a running total are kept" with scenarios {
       dropped 14 huge: 7:0 += 9223372036854775807; 7:0 += 1  # read 7:0-63 after 9 wrote there
       repaired: 0 replayed, 2 adjusted, 4 dropped
       """
-    check("run", wrong_delivery, after_wrong_delivery)
+    expect run(wrong_delivery) == printed(after_wrong_delivery, to_reenter: 8)
 
     crash = """
       scribble 1:64 63
@@ -79,7 +71,7 @@ test "the sales that only moved a running total are kept" with scenarios {
       committed 15 fay
       committed 16 tip
       """
-    check("run", crash, after_crash)
+    expect run(crash) == printed(after_crash)
 
     reentry = """
       scribble 0:8 0100
@@ -98,7 +90,7 @@ test "the sales that only moved a running total are kept" with scenarios {
       repaired: 0 replayed, 2 adjusted, 1 dropped
       committed 20 ida: 0
       """
-    check("run", reentry, after_reentry)
+    expect run(reentry) == printed(after_reentry, to_reenter: 8)
 
     list = """
       dropped 4 cy: need 1:0 >= 1; 1:0 -= 1; 2:16 = 0:0; 3:0 += 2:16; show 2:16  # read stray bytes in 0:0-63; showed 1
@@ -110,7 +102,7 @@ test "the sales that only moved a running total are kept" with scenarios {
       dropped 14 huge: 7:0 += 9223372036854775807; 7:0 += 1  # read 7:0-63 after 9 wrote there
       dropped 17 gus: 1:0 -= 1; 3:0 += 0:8  # read stray bytes in 0:0-63
       """
-    check("dropped", "", list)
+    expect run_command("dropped db") == printed(list)
 
     pages = """
       0:0 = 250
@@ -121,6 +113,6 @@ test "the sales that only moved a running total are kept" with scenarios {
       3:0 = 937
       8:0 = 1
       """
-    check("dump", "", pages)
+    expect run_command("dump db") == printed(pages, to_reenter: 8)
   })
 }

@@ -1,13 +1,13 @@
 // Dumps stores that have bad pages, through the real main.
 import server/scenarios { CommandResult, run_command, write_file }
-import ./main { contents, failure, flip_bit, mismatch, run, with_store }
+import ./machine { contents, failure, flip_bit, mismatch, run, with_machine, with_store }
 
 fn damaged(page: Int) -> Text {
   failure("the data file is damaged: page {page} fails its audit").stderr
 }
 
 test "dump goes on past damaged pages, and names each" with scenarios {
-  scenarios.run(main.main, autostart: false, () => {
+  with_machine(() => {
     _ = run_command("create db")
     _ = run("order a: 0:0 = 10; 1:0 = 11; 2:0 = 12; 3:0 = 13; 4:0 = 14")
     for page in [1, 3] { flip_bit("db/pages.db", page * 4096 + 100) }

@@ -1,14 +1,13 @@
 // Runs scripts through kills, power cuts and disk faults, and compares what's left with the model.
-import sim
 import server/scenarios { power_loss, run_command }
-import ./main
+import ./machine { create, with_machine }
 import ./model { Event, Line, Model, Order, Small, Step, check_run, store_state }
 
 fn order(step: Step) -> Line { :order(Order { first: step }) }
 
 // Returns the model of a new store that has orders 2, 3 and 4 listed as dropped.
 fn store_with_drops(cache_limit: Int) -> Model {
-  expect run_command("create db --pages 3").exit_code == 0
+  create("db", pages: 3)
   var model = Model.new(3)
   model.perform(order(:put(:first, 2)))
   model.perform(:scribble(:first))
@@ -81,13 +80,13 @@ fn Script.lines(self) -> List<Line> {
 
 // A cache of one page is overfilled by most lines, and one of three by none.
 test "whatever fails, each reported line stands" with scenarios {
-  scenarios.run(main.main, autostart: false, () => {
+  with_machine(() => {
     check_under_faults(store_with_drops(each(1, 3)), each(Script.all).lines())
   })
 }
 
 test "whatever fails in a repair, it adjusts the same orders, each just once" with scenarios {
-  scenarios.run(main.main, autostart: false, () => {
+  with_machine(() => {
     // The reentry adds 0:0 to 1:0, which has had a stray amount. It and the next are adjusted.
     check_under_faults(store_with_drops(3), [
       :scribble(:second),
@@ -99,7 +98,7 @@ test "whatever fails in a repair, it adjusts the same orders, each just once" wi
 }
 
 test "whatever fails, a sale and its extra are kept or dropped together" with scenarios {
-  scenarios.run(main.main, autostart: false, () => {
+  with_machine(() => {
     // The first sale gets the extra and the second doesn't. The third only does by a scribble.
     sale: Line = :order(Order {
       first: :subtract(:far, 1),
@@ -124,7 +123,7 @@ test "whatever fails in a random script, each reported line stands" (
   events: FewEvents,
   cache_limit: Small,
 ) with scenarios {
-  scenarios.run(main.main, autostart: false, () => {
+  with_machine(() => {
     check_under_faults(store_with_drops(cache_limit), events.flat_map(event => event.lines()))
   })
 }

@@ -2,36 +2,12 @@
 import codec
 import sim
 import server/scenarios {
-  CommandResult, check_all_or_nothing, check_concurrent, power_loss, read_file_bytes, remove_file,
-  run_command, write_file,
+  CommandResult, check_concurrent, power_loss, remove_file, run_command, write_file,
 }
 import ./frames
-
-// Runs a test's commands on a machine that has a store of four pages in the folder db.
-pub fn with_store(scene: fn()) {
-  scenarios.run(main, autostart: false, () => {
-    expect run_command("create db --pages 4") == CommandResult {}
-    scene()
-  })
-}
-
-pub fn failure(message: Str) -> CommandResult {
-  CommandResult { exit_code: 1, stderr: "stray: {message}\n" }
-}
-
-pub fn printed(lines: Str) -> CommandResult { CommandResult { stdout: "{lines}\n" } }
-
-// Runs a script, with a newline after its last line.
-pub fn run(script: Str, folder: Str = "db") -> CommandResult {
-  run_command("run {folder}", input: "{script}\n")
-}
-
-pub fn contents(path: Str) -> List<u8> { read_file_bytes(path) else panic("the file is missing") }
-
-pub fn flip_bit(path: Str, at: Int) {
-  var bytes = contents(path)
-  bytes[at] ^= 1
-  write_file(path, bytes)
+import ./machine {
+  check_survives_faults, contents, create, failure, feed, finish, flip_bit, mismatch, printed,
+  reminder, run, start_run, with_machine, with_store,
 }
 
 test "a new store is empty, and isn't made twice" with scenarios {
@@ -41,6 +17,13 @@ test "a new store is empty, and isn't made twice" with scenarios {
     expect run_command("create db") == failure("that folder already has a store")
     expect run_command("dump elsewhere") == failure("there's no store in that folder")
     expect run_command("create other --pages 0").exit_code == 2
+  })
+}
+
+test "a store has 256 pages by default" with scenarios {
+  with_machine(() => {
+    expect run_command("create db") == CommandResult {}
+    expect contents("db/pages.db").size == 256 * 4096
   })
 }
 
@@ -59,7 +42,7 @@ test "a store whose data file is away isn't made again over its log" with scenar
 }
 
 test "a file that only has the log's name isn't written over" with scenarios {
-  scenarios.run(main, autostart: false, () => {
+  with_machine(() => {
     write_file("db/pages.log", "someone else's")
     expect run_command("create db") == failure("that folder already has a store")
     expect contents("db/pages.log") == "someone else's".bytes
@@ -92,10 +75,6 @@ test "a data file that has lost or gained whole pages is reported by every comma
     write_file("db/pages.db", saved)
     expect run_command("dump db") == printed("3:0 = 5")
   })
-}
-
-pub fn mismatch(page: Int) -> CommandResult {
-  failure("the data file doesn't match the log: page {page} isn't as it was last saved")
 }
 
 test "an older copy of either file is reported, and no order builds on it" with scenarios {
@@ -243,14 +222,12 @@ test "an order that stray bytes would get refused runs again on the repaired pag
       repaired: 0 replayed, 1 dropped
       committed 4 cake: 500
       """
-    expect run(through_another) == CommandResult { ..printed(expected), stderr: one_to_reenter }
+    expect run(through_another) == printed(expected, to_reenter: 1)
 
     expect run("scribble 0:0 0000000000000080\nreenter 3")
       == printed("suspect 0:0-63\nrepaired: 0 replayed, 0 dropped\ncommitted 5 tea: 250")
   })
 }
-
-const one_to_reenter = "stray: 1 order to reenter, which `stray dropped` lists\n"
 
 test "a refusal gives the repaired number, and leaves damage that no order read" with scenarios {
   with_store(() => {
@@ -326,13 +303,9 @@ test "a last line that's blank or only a comment needs no newline" with scenario
 
 test "a line that arrives in pieces waits for its newline" with scenarios {
   with_store(() => {
-    process = scenarios.start_command("run db")
-    process.type_text("order a: 1:0 = 9\norder pay: 1:0 -= 5")
-    expect process.wait_for_exit(1s) is none and process.stdout() == "committed 1 a\n"
-
-    process.type_text("; 2:0 += 5\n")
-    process.close_input()
-    expect process.wait_for_exit(1s) == 0
+    process = start_run()
+    feed(process, "order a: 1:0 = 9\norder pay: 1:0 -= 5", reply: "committed 1 a\n")
+    expect finish(process, "; 2:0 += 5\n") == 0
     expect run_command("dump db") == printed("1:0 = 4\n2:0 = 5")
   })
 }
@@ -340,7 +313,7 @@ test "a line that arrives in pieces waits for its newline" with scenarios {
 test "a dropped order is listed until it's reentered or dismissed, which happens once"
     with scenarios {
   with_store(() => {
-    expect run(shop).stderr == "stray: 2 orders to reenter, which `stray dropped` lists\n"
+    expect run(shop).stderr == reminder(2)
     expect run_command("dropped db") == printed(shop_drops)
 
     ending = each("crash", "")
@@ -467,15 +440,8 @@ test "a scribble that's undone before an audit leaves no suspect, so nothing is 
   })
 }
 
-// The log is left out of comparisons, since each one has a random generation.
-fn check_survives_faults(command: Str, input: Str = "") {
-  check_all_or_nothing(command, input: input, reads: ["dump db", "dropped db"], ignored_files: [
-    "db/pages.log",
-  ])
-}
-
 test "whatever fails, a store is made whole or not at all" with scenarios {
-  scenarios.run(main, autostart: false, () => check_survives_faults("create db --pages 2"))
+  with_machine(() => check_survives_faults("create db --pages 2"))
 }
 
 test "whatever fails, a repair after a crash ends the same way" with scenarios {
@@ -556,33 +522,20 @@ test "a run that's waiting for its first input keeps no command out, whenever it
   with_store(() => {
     _ = run("{shop}{each("", "crash")}")
     operation = each(1..=100)
-    (listed, started) = sim.pause_at_file_operation(
-      operation,
-      1m,
-      () => run_command("dropped db"),
-      _ => start_idle_run(),
-    )
+    (listed, started) =
+      sim.pause_at_file_operation(operation, 1m, () => run_command("dropped db"), _ => start_run())
 
     if operation == 100 { expect started is none }  // So none was left out.
-    process = started else start_idle_run()
+    process = started else start_run()
     expect listed == printed(shop_drops) and run_command("dropped db") == listed
 
     // It has the store to itself from its first byte on.
-    process.type_text("re")
-    expect process.wait_for_exit(1s) is none
+    feed(process, "re")
     expect run_command(each("dropped db", "run db")) == failure("the store is in use")
 
-    process.type_text("enter 3\nreenter 5\n")
-    process.close_input()
-    expect process.wait_for_exit(1s) == 0
+    expect finish(process, "enter 3\nreenter 5\n") == 0
     expect process.stdout() == "committed 6 bo: 750\ncommitted 7 till: 1250\n"
   })
-}
-
-fn start_idle_run() -> scenarios.HostProcess {
-  process = scenarios.start_command("run db")
-  expect process.wait_for_exit(1s) is none
-  process
 }
 
 test "a run reports a missing store without waiting for input" with scenarios {
@@ -625,12 +578,11 @@ test "a recovery that discards reported orders says so, once" with scenarios {
 // and where each batch begins. Each order adds 1 to 0:0.
 fn run_with_batches() -> (scenarios.HostProcess, List<Size>) {
   _ = run("order a: 0:0 += 1")
-  process = scenarios.start_command("run db")
+  process = start_run()
   var starts = List<Size>()
   for number in 2..=4 {
     starts.push(contents("db/pages.log").size)
-    process.type_text("order a: 0:0 += 1\n")
-    expect scenarios.becomes_true(1s, () => process.stdout().ends_with("committed {number} a\n"))
+    feed(process, "order a: 0:0 += 1\n", reply: "committed {number} a\n")
   }
 
   (process, starts)
@@ -707,7 +659,7 @@ test "a log that ends with a whole batch gets no warning, even if it was cut the
 test "an order whose bytes look like a frame of the log can be torn like any other" with scenarios {
   with_store(() => {
     // A rehearsal on another store shows where the bytes will lie, and what a frame there needs.
-    _ = run_command("create twin --pages 4")
+    create("twin")
     _ = run("order a: 0:0 = 5", "twin")
     _ = run("order b: write 2:0 {"ab".repeat(17)}; 3:0 = 1\ncrash", "twin")
     rehearsed = contents("twin/pages.log")
@@ -724,7 +676,7 @@ test "an order whose bytes look like a frame of the log can be torn like any oth
 // After a power cut, some file systems show what a deleted file had in a block that wasn't written.
 test "the orders of a deleted store aren't replayed from a block that it left" with scenarios {
   with_store(() => {
-    _ = run_command("create deleted --pages 4")
+    create("deleted")
     _ = run("order theirs: 0:0 = 5\ncrash", "deleted")
     bare = contents("db/pages.log")
     write_file("db/pages.log", concat([bare, contents("deleted/pages.log")[bare.size..]]))

@@ -1,7 +1,7 @@
 // A plain model of the store, on arrays of bytes, which says what a script has to print and leave
 // behind. It calls none of the program's code, and a repair runs the orders again from their steps.
-import server/scenarios { read_file_bytes, remove_file, run_command, write_file }
-import ./main
+import server/scenarios { remove_file, run_command, write_file }
+import ./machine { contents, create, with_machine }
 
 // The model has the first two regions of each of three pages.
 type Memory = [u8; 384]
@@ -502,7 +502,7 @@ type Events = List<Event> where it.size <= 24
 
 // Makes a store, and runs the events on it and on the model, which this returns.
 fn check_history(events: Events, cache_limit: Int, ends_in_crash: Bool) -> Model {
-  expect run_command("create db --pages 3").exit_code == 0
+  create("db", pages: 3)
   var model = Model.new(cache_limit)
   for event in events {
     for line in event.lines() { model.perform(line) }
@@ -517,7 +517,7 @@ test "just the influenced orders are dropped, and each line prints what the mode
   events: Events,
   cache_limit: Small,
 ) with scenarios {
-  scenarios.run(main.main, autostart: false, () => {
+  with_machine(() => {
     model = check_history(events, cache_limit, ends_in_crash: false)
     expect store_state() == model.state()
   })
@@ -529,7 +529,7 @@ test "wherever a stray amount is added, later orders are adjusted or dropped as 
   orders: FewOrders,
   ends_in_crash: Bool,
 ) with scenarios {
-  scenarios.run(main.main, autostart: false, () => {
+  with_machine(() => {
     total = each(Place.all)
     var events: Events = [:misread(:farther, total, Order { first: :subtract(total, 1) })]
     for order in orders { events.push(:order(order)) }
@@ -545,7 +545,7 @@ test "whichever way stray bytes turn an if, a repair does what the model does" (
   next: Order,
   ends_in_crash: Bool,
 ) with scenarios {
-  scenarios.run(main.main, autostart: false, () => {
+  with_machine(() => {
     // The place really holds 2, so the bounds give each pair of a first and a repaired answer.
     events: Events = [
       :order(Order { first: :put(:farther, 2) }),
@@ -558,10 +558,10 @@ test "whichever way stray bytes turn an if, a repair does what the model does" (
 
 test "no command harms a store while one of its files is away" (events: Events, ends_in_crash: Bool)
     with scenarios {
-  scenarios.run(main.main, autostart: false, () => {
+  with_machine(() => {
     model = check_history(events, 3, ends_in_crash)
     path = each("db/pages.db", "db/pages.log")
-    away = read_file_bytes(path) else panic("a store has both files")
+    away = contents(path)
     remove_file(path)
     for command in ["dump db", "dropped db", "run db"] {
       expect run_command(command).exit_code == 1
@@ -580,8 +580,8 @@ test "wherever a script is cut, the store is as its whole lines left it" (
   cut: u8,
   has_crlf: Bool,
 ) with scenarios {
-  scenarios.run(main.main, autostart: false, () => {
-    expect run_command("create db --pages 3").exit_code == 0
+  with_machine(() => {
+    create("db", pages: 3)
     var model = Model.new(3)
     for line in events.flat_map(event => event.lines()) { model.perform(line) }
 

@@ -1,9 +1,10 @@
 // Moves a store, or one of its files, while the real main is using it.
 import file_details
 import io
-import sim
-import server/scenarios { CommandResult, HostProcess, main_host, run_command, start_command }
-import ./main { contents, printed, run, with_store }
+import server/scenarios { CommandResult, HostProcess, main_host, run_command }
+import ./machine {
+  contents, create, feed, finish, printed, run, run_disturbed, start_run, with_machine, with_store,
+}
 
 fn move(from: Path, to: Path) { main_host().run_function(() => io.rename(from, to)) }
 
@@ -16,20 +17,13 @@ fn point_link(link: Path, target: Path) {
 
 // Starts a run that has committed Monday's order, and is waiting for more.
 fn start_monday(folder: Str) -> HostProcess {
-  process = start_command("run {folder}")
-  process.type_text("order mon: 0:0 = 100\n")
-  expect scenarios.becomes_true(1s, () => process.stdout() == "committed 1 mon\n")
+  process = start_run(folder)
+  feed(process, "order mon: 0:0 = 100\n", reply: "committed 1 mon\n")
   process
 }
 
-fn finish(process: HostProcess, lines: Str = "") -> Int? {
-  process.type_text(lines)
-  process.close_input()
-  process.wait_for_exit(1s)
-}
-
 fn run_tuesday(folder: Str) {
-  expect run_command("create {folder} --pages 4") == CommandResult {}
+  create(folder)
   expect run("order tue: 1:0 = 7", folder) == printed("committed 1 tue")
 }
 
@@ -70,18 +64,6 @@ test "a run whose store is deleted leaves the next one of that name alone" with 
   })
 }
 
-// Runs a command, and calls `disturb` just before one of its file operations. Each is tried.
-pub fn run_disturbed(command: Str, input: Str, disturb: concurrent fn()) -> CommandResult {
-  operation = each(1..=400)
-  (result, disturbed) =
-    sim.pause_at_file_operation(operation, 1m, () => run_command(command, input), _ => disturb())
-  if operation == 400 { expect disturbed is none }  // So none was left out.
-  if disturbed is none { disturb() }
-
-  expect result.exit_code == 0 or (result.exit_code == 1 and result.stderr.starts_with("stray: "))
-  result
-}
-
 // Each order counts itself in 2:0. There's a checkpoint after the first, and a repair after the
 // next.
 const busy_day = """
@@ -115,7 +97,7 @@ fn put_db_away() {
 test "whenever another store takes the name, a command changes just one, and loses no order"
     with scenarios {
   with_store(() => {
-    _ = run_command("create tuesday --pages 4")
+    create("tuesday")
     _ = run("order mon: 0:0 = 100\ncrash")
     _ = run("order tue: 1:0 = 7\ncrash", "tuesday")
     (monday, tuesday) = (files_in("db"), files_in("tuesday"))
@@ -132,7 +114,7 @@ test "whenever another store takes the name, a command changes just one, and los
 }
 
 test "whenever another store takes the name, create doesn't write over it" with scenarios {
-  scenarios.run(main.main, autostart: false, () => {
+  with_machine(() => {
     main_host().run_function(() => io.make_folders("db"))
     run_tuesday("tuesday")
     tuesday = files_in("tuesday")

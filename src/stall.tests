@@ -1,17 +1,12 @@
 // A day at a tea stall, through the real main. 0:0 is the price of tea, 1:0 its stock and 1:64 the
 // biscuits. Page 2 has the bills, and 3:0 the takings.
 import server/scenarios { CommandResult, run_command }
-import ./main
-
-fn run(script: Str) -> CommandResult { run_command("run stall", input: "{script}\n") }
-fn printed(lines: Str) -> CommandResult { CommandResult { stdout: "{lines}\n" } }
+import ./machine { failure, printed, run, with_store }
 
 const unknown_step = "a step is PLACE = VALUE (or += or -=), need, if, show, read or write"
 
 test "a false if ends its order, and the steps before it stand" with scenarios {
-  scenarios.run(main.main, autostart: false, () => {
-    expect run_command("create stall") == CommandResult {}
-
+  with_store(pages: 256, () => {
     biscuits = """
       order open: 0:0 = 250; 1:0 = 3; 1:64 = 2
       order ann: need 1:0 >= 1; 1:0 -= 1; 3:0 += 0:0; show 1:0; if 1:64 >= 1; 1:64 -= 1; show 1:64
@@ -74,14 +69,10 @@ test "a false if ends its order, and the steps before it stand" with scenarios {
     expect run(crash) == printed(after_crash)
 
     typo = "order tip: 3:0 += 5; show 3:0\norder typo: 3:0 += 1; if 0 >= 1; 3:0 =+ 1"
-    expect run(typo) == CommandResult {
-      exit_code: 1,
-      stdout: "committed 15 tip: 1255\n",
-      stderr: "stray: line 2: {unknown_step}\n",
-    }
+    expect run(typo)
+      == CommandResult { ..failure("line 2: {unknown_step}"), stdout: "committed 15 tip: 1255\n" }
 
-    expect run("order sign: 3:0 += 1; if 3:0 > 0")
-      == CommandResult { exit_code: 1, stderr: "stray: line 1: {unknown_step}\n" }
+    expect run("order sign: 3:0 += 1; if 3:0 > 0") == failure("line 1: {unknown_step}")
 
     pages = """
       0:0 = 250
@@ -93,15 +84,13 @@ test "a false if ends its order, and the steps before it stand" with scenarios {
       4:8 = -5
       4:16 = 7
       """
-    expect run_command("dump stall") == printed(pages)
+    expect run_command("dump db") == printed(pages)
   })
 }
 
 test "a repair drops an order that would have ended elsewhere, and none that came after it"
     with scenarios {
-  scenarios.run(main.main, autostart: false, () => {
-    expect run_command("create stall") == CommandResult {}
-
+  with_store(pages: 256, () => {
     // Ann is told that there are no biscuits. Giving her one now would change what bo counted.
     sale = "1:0 -= 1; show 1:0; if 0:64 >= 1; 1:64 -= 1; show 1:64"
     script = """
@@ -120,16 +109,14 @@ test "a repair drops an order that would have ended elsewhere, and none that cam
       expect run(script).stdout == "{committed}\nsuspect 0:64-127\n{repaired}\n"
     }
 
-    expect run_command("dropped stall") == printed(dropped)
+    expect run_command("dropped db") == printed(dropped)
     expect run("reenter 2") == printed("committed 4 ann: 2 1")
   })
 }
 
 test "no order is refused because stray bytes turned an if, in it or in an earlier order"
     with scenarios {
-  scenarios.run(main.main, autostart: false, () => {
-    expect run_command("create stall") == CommandResult {}
-
+  with_store(pages: 256, () => {
     script = """
       order open: 1:64 = 2
       scribble 0:64 01
@@ -154,18 +141,15 @@ test "no order is refused because stray bytes turned an if, in it or in an earli
 }
 
 test "a skipped step doesn't touch a damaged region" with scenarios {
-  scenarios.run(main.main, autostart: false, () => {
-    expect run_command("create stall") == CommandResult {}
+  with_store(pages: 256, () => {
     expect run("scribble 1:64 07\norder ann: 3:0 += 1; if 1:0 >= 1; 1:64 -= 1; show 1:64")
       == printed("committed 1 ann\nsuspect 1:64-127\nrepaired: 1 replayed, 0 dropped")
-    expect run_command("dump stall") == printed("3:0 = 1")
+    expect run_command("dump db") == printed("3:0 = 1")
   })
 }
 
 test "giving back the last biscuit drops a later sale that found none" with scenarios {
-  scenarios.run(main.main, autostart: false, () => {
-    expect run_command("create stall --pages 2") == CommandResult {}
-
+  with_store(pages: 2, () => {
     script = """
       order open: 0:0 = 250; 1:0 = 10; 1:64 = 1
       scribble 0:0 01
@@ -180,10 +164,9 @@ test "giving back the last biscuit drops a later sale that found none" with scen
       """
     expect run(script)
       == printed("committed 1 open\ncommitted 2 ann\ncommitted 3 bo\ncommitted 4 van")
-    expect run_command("run stall").stdout
-      == "{listed}\nrepaired: 1 replayed, 1 adjusted, 2 dropped\n"
-    expect run_command("dropped stall") == printed(listed)
+    expect run_command("run db").stdout == "{listed}\nrepaired: 1 replayed, 1 adjusted, 2 dropped\n"
+    expect run_command("dropped db") == printed(listed)
     expect run("reenter 2\nreenter 3") == printed("committed 5 ann\ncommitted 6 bo")
-    expect run_command("dump stall") == printed("0:0 = 250\n0:64 = 250\n1:0 = 13")
+    expect run_command("dump db") == printed("0:0 = 250\n0:64 = 250\n1:0 = 13")
   })
 }

@@ -1,8 +1,7 @@
 // Puts back a log that isn't the store's latest, and runs the real main.
 import server/scenarios { CommandResult, main_host, run_command, write_file }
 import ./log
-import ./main { contents, mismatch, printed, run, with_store }
-import ./moves { run_disturbed }
+import ./machine { contents, create, mismatch, printed, reminder, run, run_disturbed, with_store }
 import ./store_folder
 
 // Commits an order that writes page 3, and fails to copy that page to the data file.
@@ -14,7 +13,7 @@ fn interrupt_checkpoint(folder: Str, steps: Str = "3:0 = 100") {
 
 test "a log from an interrupted checkpoint doesn't overwrite a newer page" with scenarios {
   with_store(() => {
-    _ = run_command("create twin --pages 4")
+    create("twin")
     interrupt_checkpoint("db")
     interrupt_checkpoint("twin", "3:0 = 5")
     wrong = contents(each("db/pages.log", "twin/pages.log"))
@@ -33,7 +32,7 @@ test "a log from an interrupted checkpoint doesn't overwrite a newer page" with 
 test "whenever a log was copied, and from whichever store, looking through it harms no order"
     with scenarios {
   with_store(() => {
-    _ = run_command("create twin --pages 4")
+    create("twin")
     source = each("db", "twin")
     _ = run_disturbed("run {source}", "order mon: 2:0 = 100\n", () => {
       write_file("backup", contents("{source}/pages.log"))
@@ -106,7 +105,7 @@ test "a page whose write the disk lost doesn't keep a store from recovering" wit
     dumped = CommandResult {
       exit_code: 1,
       stdout: "1:0 = 2\n",
-      stderr: "stray: 1 order to reenter, which `stray dropped` lists\n{mismatch(0).stderr}",
+      stderr: reminder(1) + mismatch(0).stderr,
     }
 
     // Only `run` saves the recovery, since it might be the log that's wrong.
