@@ -5,7 +5,7 @@ import server/scenarios {
   CommandResult, check_concurrent, power_loss, remove_file, run_command, write_file,
 }
 import ./frames
-import ./machine {
+import ./end_to_end/machine {
   check_survives_faults, contents, create, failure, feed, finish, flip_bit, mismatch, printed,
   reminder, run, start_run, with_machine, with_store,
 }

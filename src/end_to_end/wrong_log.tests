@@ -1,8 +1,8 @@
 // Puts back a log that isn't the store's latest, and runs the real main.
 import server/scenarios { CommandResult, main_host, run_command, write_file }
-import ./log
+import /src/log
 import ./machine { contents, create, mismatch, printed, reminder, run, run_disturbed, with_store }
-import ./store_folder
+import /src/store_folder
 
 // Commits an order that writes page 3, and fails to copy that page to the data file.
 fn interrupt_checkpoint(folder: Str, steps: Str = "3:0 = 100") {

@@ -3,7 +3,7 @@ import sim
 import server/scenarios {
   CommandResult, HostProcess, check_all_or_nothing, read_file_bytes, run_command, write_file,
 }
-import ./main
+import /src/main
 
 // Runs a test's commands on a machine that has no store yet.
 pub fn with_machine(scene: fn()) { scenarios.run(main.main, autostart: false, scene) }

@@ -1,5 +1,5 @@
-// A day at a tea stall, through the real main. 0:0 is the price of tea, 1:0 its stock and 1:64 the
-// biscuits. Page 2 has the bills, and 3:0 the takings.
+// What an `if` step does, as its order runs and in a repair. The orders are a tea stall's: 0:0 is
+// the price of tea, 1:0 its stock and 1:64 the biscuits. Page 2 has the bills, and 3:0 the takings.
 import server/scenarios { CommandResult, run_command }
 import ./machine { failure, printed, run, with_store }
 

@@ -1,8 +1,8 @@
-// A day at a cafe, through the real main. Page 0 has the prices, page 1 the stock, page 2 the
-// bills, and 3:0 the takings.
+// Which orders a repair adjusts, and which it drops.
 import server/scenarios { run_command }
 import ./machine { printed, run, with_store }
 
+// A day at a cafe. Page 0 has the prices, page 1 the stock, page 2 the bills, and 3:0 the takings.
 test "the sales that only moved a running total are kept" with scenarios {
   with_store(pages: 256, () => {
     wrong_price = """
