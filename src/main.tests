@@ -1,148 +1,24 @@
 // These tests run the real main on a simulated machine.
 import codec
-import sim
-import server/scenarios {
-  CommandResult, check_concurrent, power_loss, remove_file, run_command, write_file,
-}
+import server/scenarios { CommandResult, power_loss, run_command, write_file }
 import ./frames
 import ./end_to_end/machine {
-  check_survives_faults, contents, create, failure, feed, finish, flip_bit, mismatch, printed,
-  reminder, run, start_run, with_machine, with_store,
+  check_survives_faults, contents, create, failure, feed, finish, mismatch, printed, reminder, run,
+  start_run, with_store,
 }
-
-test "a new store is empty, and isn't made twice" with scenarios {
-  with_store(() => {
-    expect run_command("dump db") == CommandResult {}
-    expect contents("db/pages.db").size == 4 * 4096
-    expect run_command("create db") == failure("that folder already has a store")
-    expect run_command("dump elsewhere") == failure("there's no store in that folder")
-    expect run_command("create other --pages 0").exit_code == 2
-  })
-}
-
-test "a store has 256 pages by default" with scenarios {
-  with_machine(() => {
-    expect run_command("create db") == CommandResult {}
-    expect contents("db/pages.db").size == 256 * 4096
-  })
-}
-
-test "a store whose data file is away isn't made again over its log" with scenarios {
-  with_store(() => {
-    _ = run("{shop}crash")
-    away = contents("db/pages.db")
-    remove_file("db/pages.db")
-    expect run_command("create db") == failure("that folder already has a store")
-    expect run_command("dump db") == failure("\"db/pages.db\": no such file or folder")
-
-    write_file("db/pages.db", away)
-    expect run_command("dump db").stdout == shop_pages
-    expect run_command("dropped db") == printed(shop_drops)
-  })
-}
-
-test "a file that only has the log's name isn't written over" with scenarios {
-  with_machine(() => {
-    write_file("db/pages.log", "someone else's")
-    expect run_command("create db") == failure("that folder already has a store")
-    expect contents("db/pages.log") == "someone else's".bytes
-  })
-}
-
-test "damage to the data file is reported" with scenarios {
-  with_store(() => {
-    flip_bit("db/pages.db", 2 * 4096 + 100)
-    expect run_command("dump db") == failure("the data file is damaged: page 2 fails its audit")
-
-    write_file("db/pages.db", contents("db/pages.db")[..5000])
-    expect run_command("dump db")
-      == failure("the data file is damaged: it isn't a whole number of pages")
-  })
-}
-
-test "a data file that has lost or gained whole pages is reported by every command" with scenarios {
-  with_store(() => {
-    _ = run("order a: 3:0 = 5\n{each("", "crash")}")
-    saved = contents("db/pages.db")
-    found = each(0, 2, 5)
-    write_file("db/pages.db", (saved + saved)[..found * 4096])
-
-    for command in ["dump db", "dropped db", "run db"] {
-      expect run_command(command)
-        == failure("the data file is damaged: its page count is {found}, and should be 4")
-    }
-
-    write_file("db/pages.db", saved)
-    expect run_command("dump db") == printed("3:0 = 5")
-  })
-}
-
-test "an older copy of either file is reported, and no order builds on it" with scenarios {
-  with_store(() => {
-    _ = run(each("", "order a: 3:0 = 4"))
-    path = each("db/pages.db", "db/pages.log")
-    older = contents(path)
-    _ = run("order b: 3:0 = 5")
-    _ = run("order c: 2:0 = 1\ncheckpoint\norder d: 2:0 = 0")
-    latest = contents(path)
-
-    write_file(path, older)
-    expect run_command("dump db") == mismatch(3)
-    expect run("order e: 3:0 += 1") == mismatch(3)
-
-    write_file(path, latest)
-    expect run_command("dump db") == printed("3:0 = 5")
-  })
-}
-
-test "a page whose write the disk lost is reported" with scenarios {
-  with_store(() => {
-    blank = contents("db/pages.db")
-    _ = run("order a: 0:0 = 1; 1:0 = 2")
-    _ = run("order b: 2:0 = 3")
-    write_file("db/pages.db", concat([blank[..4096], contents("db/pages.db")[4096..]]))
-    expect run_command("dump db") == CommandResult { ..mismatch(0), stdout: "1:0 = 2\n2:0 = 3\n" }
-  })
-}
-
-// The price of tea is at 0:0 and its stock at 1:0. Page 2 has the bills, and 3:0 the takings.
-const shop = """
-  order open: 0:0 = 250; 0:64 = 400; 1:0 = 10
-  order ann: 1:0 -= 2; 2:0 = 0:0 * 2; show 2:0
-  scribble 0:0 01
-  order bo: 1:0 -= 3; 2:64 = 0:0 * 3; show 2:64
-  order cy: 2:128 = 0:64
-  order till: 3:0 = 2:0; 3:0 += 2:64; show 3:0
-
-  """
-
-const shop_commits = """
-  committed 1 open
-  committed 2 ann: 500
-  committed 3 bo: 3
-  committed 4 cy
-  committed 5 till: 503
-  """
-
-const shop_drops = """
-  dropped 3 bo: 1:0 -= 3; 2:64 = 0:0 * 3; show 2:64  # read stray bytes in 0:0-63; showed 3
-  dropped 5 till: 3:0 = 2:0; 3:0 += 2:64; show 3:0  # read 2:64-127 after 3 wrote there; showed 503
-  """
-
-const shop_repair = "{shop_drops}\nrepaired: 3 replayed, 2 dropped"
-const shop_pages = "0:0 = 250\n0:64 = 400\n1:0 = 8\n2:0 = 500\n2:128 = 400\n"
+import ./end_to_end/shop { shop_commits, shop_drops, shop_pages, shop_repair, shop_script }
 
 test "a scribble is found by an audit, a checkpoint or the end of the input" with scenarios {
   with_store(() => {
     ending = each("audit", "checkpoint", "")
-    expect run("{shop}{ending}").stdout == "{shop_commits}\nsuspect 0:0-63\n{shop_repair}\n"
+    expect run("{shop_script}{ending}").stdout == "{shop_commits}\nsuspect 0:0-63\n{shop_repair}\n"
     expect run_command("dump db").stdout == shop_pages
   })
 }
 
 test "after a crash, the next run traces the scribble" with scenarios {
   with_store(() => {
-    expect run("{shop}crash\norder never: 0:0 = 1") == printed(shop_commits)
+    expect run("{shop_script}crash\norder never: 0:0 = 1") == printed(shop_commits)
     expect run("").stdout == "{shop_repair}\n"
     expect run_command("dump db").stdout == shop_pages
   })
@@ -276,7 +152,7 @@ test "half an order doesn't commit, and the orders before it stand" with scenari
 
 test "a dismissal that's cut short leaves the list alone" with scenarios {
   with_store(() => {
-    _ = run(shop)
+    _ = run(shop_script)
     expect run_command("run db", input: "dismiss 3") == cut_short(1)
     expect run_command("dropped db") == printed(shop_drops)
   })
@@ -313,7 +189,7 @@ test "a line that arrives in pieces waits for its newline" with scenarios {
 test "a dropped order is listed until it's reentered or dismissed, which happens once"
     with scenarios {
   with_store(() => {
-    expect run(shop).stderr == reminder(2)
+    expect run(shop_script).stderr == reminder(2)
     expect run_command("dropped db") == printed(shop_drops)
 
     ending = each("crash", "")
@@ -440,13 +316,9 @@ test "a scribble that's undone before an audit leaves no suspect, so nothing is 
   })
 }
 
-test "whatever fails, a store is made whole or not at all" with scenarios {
-  with_machine(() => check_survives_faults("create db --pages 2"))
-}
-
 test "whatever fails, a repair after a crash ends the same way" with scenarios {
   with_store(() => {
-    _ = run("{shop}crash")
+    _ = run("{shop_script}crash")
     check_survives_faults("run db")
   })
 }
@@ -461,7 +333,7 @@ test "whatever fails, a recovery adjusts each order once" with scenarios {
 
 test "whatever fails, a dropped order is reentered exactly once" with scenarios {
   with_store(() => {
-    _ = run(shop)
+    _ = run(shop_script)
     check_survives_faults("run db", input: "reenter 3\n")
   })
 }
@@ -482,7 +354,7 @@ fn shop_after(order_count: Int) -> (Text, Text) {
 test "whatever fails in a run with a repair, each reported order survives or is listed"
     with scenarios {
   with_store(() => {
-    script = each(shop[..], shop.replace("scribble", "checkpoint\nscribble")[..])
+    script = each(shop_script[..], shop_script.replace("scribble", "checkpoint\nscribble")[..])
     result = simulate(() => run(script))
     reported = result.stdout.count("committed")
     if result.exit_code == 0 { expect reported == 5 }
@@ -491,68 +363,6 @@ test "whatever fails in a run with a repair, each reported order survives or is 
     expect any count in reported..6 { state == shop_after(count) }
     power_loss()
     expect (run_command("dump db").stdout, run_command("dropped db").stdout) == state
-  })
-}
-
-table Concurrent | arguments: Str | input: Str {
-  sell           | "run db"       | "order sell: 1:0 -= 1; show 1:0\n"
-  reenter        | "run db"       | "reenter 3\n"
-  list           | "dropped db"   | ""
-}
-
-test "two commands at once act as if one ran after the other" (
-  first: Concurrent,
-  second: Concurrent,
-) with scenarios {
-  with_store(() => {
-    _ = run(shop)
-    check_concurrent(
-      first.arguments,
-      second.arguments,
-      reads: ["dump db", "dropped db"],
-      busy: ["the store is in use"],
-      first_input: first.input,
-      second_input: second.input,
-    )
-  })
-}
-
-test "a run that's waiting for its first input keeps no command out, whenever it starts"
-    with scenarios {
-  with_store(() => {
-    _ = run("{shop}{each("", "crash")}")
-    operation = each(1..=100)
-    (listed, started) =
-      sim.pause_at_file_operation(operation, 1m, () => run_command("dropped db"), _ => start_run())
-
-    if operation == 100 { expect started is none }  // So none was left out.
-    process = started else start_run()
-    expect listed == printed(shop_drops) and run_command("dropped db") == listed
-
-    // It has the store to itself from its first byte on.
-    feed(process, "re")
-    expect run_command(each("dropped db", "run db")) == failure("the store is in use")
-
-    expect finish(process, "enter 3\nreenter 5\n") == 0
-    expect process.stdout() == "committed 6 bo: 750\ncommitted 7 till: 1250\n"
-  })
-}
-
-test "a run reports a missing store without waiting for input" with scenarios {
-  with_store(() => {
-    write_file("empty/notes", "")
-    process = scenarios.start_command("run {each("nowhere", "empty", "empty/notes")}")
-    expect process.wait_for_exit(1s) == 1
-    expect process.stderr() == "stray: there's no store in that folder\n"
-  })
-}
-
-test "a damaged log is reported, and left as it is" with scenarios {
-  with_store(() => {
-    flip_bit("db/pages.log", 20)
-    damaged = contents("db/pages.log")
-    expect run("order a: 0:0 = 1") == failure("the log is damaged")
-    expect contents("db/pages.log") == damaged
   })
 }
 
