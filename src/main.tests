@@ -3,186 +3,16 @@ import codec
 import server/scenarios { CommandResult, power_loss, run_command, write_file }
 import ./frames
 import ./end_to_end/machine {
-  check_survives_faults, contents, create, failure, feed, finish, mismatch, printed, reminder, run,
-  start_run, with_store,
+  check_survives_faults, contents, create, feed, mismatch, printed, reminder, run, start_run,
+  with_store,
 }
 import ./end_to_end/shop { shop_commits, shop_drops, shop_pages, shop_repair, shop_script }
-
-test "a scribble is found by an audit, a checkpoint or the end of the input" with scenarios {
-  with_store(() => {
-    ending = each("audit", "checkpoint", "")
-    expect run("{shop_script}{ending}").stdout == "{shop_commits}\nsuspect 0:0-63\n{shop_repair}\n"
-    expect run_command("dump db").stdout == shop_pages
-  })
-}
 
 test "after a crash, the next run traces the scribble" with scenarios {
   with_store(() => {
     expect run("{shop_script}crash\norder never: 0:0 = 1") == printed(shop_commits)
     expect run("").stdout == "{shop_repair}\n"
     expect run_command("dump db").stdout == shop_pages
-  })
-}
-
-test "an order that would write to a damaged region runs on the repaired one" with scenarios {
-  with_store(() => {
-    expect run("order a: 0:0 = 5\nscribble 0:0 ff\norder b: 0:0 += 1; show 0:0")
-      == printed("committed 1 a\nsuspect 0:0-63\nrepaired: 1 replayed, 0 dropped\ncommitted 2 b: 6")
-  })
-}
-
-test "a scribble on a checksum or a page's trailer is repaired, and drops nothing" with scenarios {
-  with_store(() => {
-    (offset, suspect) =
-      each((3840, "0-63"), (4079, "3776-3839"), (4080, "4080-4095"), (4095, "4080-4095"))
-    expect run("order a: 1:0 = 5\nscribble 1:{offset} ff\norder b: 1:64 = 1:0") == printed(
-      "committed 1 a\ncommitted 2 b\nsuspect 1:{suspect}\nrepaired: 2 replayed, 0 dropped"
-    )
-    expect run_command("dump db") == printed("1:0 = 5\n1:64 = 5")
-  })
-}
-
-test "a stray copy of an older page is found, though it brings checksums that match"
-    with scenarios {
-  with_store(() => {
-    older = codec.hex(contents("db/pages.db")[..4096])
-    expect run("order a: 0:0 = 5\nscribble 0:0 {older}")
-      == printed("committed 1 a\nsuspect 0:0-63\nrepaired: 1 replayed, 0 dropped")
-    expect run_command("dump db") == printed("0:0 = 5")
-  })
-}
-
-test "a refused order changes nothing" with scenarios {
-  with_store(() => {
-    script = """
-      order a: 0:0 = 1; need 0:0 >= 2
-      order b: 0:0 = 9223372036854775807; 0:0 += 1
-      order c: 0:0 = -9223372036854775808; 0:0 -= 1
-      order d: 0:0 = 4294967296 * 4294967296
-      order e: 0:0 = 1; 4:0 = 1
-      order f: write 0:63 0102; need 0:0 >= 0; read 0:62 4; 1:0 = -1
-      """
-    expected = """
-      refused a: 1 is less than 2
-      refused b: a result doesn't fit in 64 bits
-      refused c: a result doesn't fit in 64 bits
-      refused d: a result doesn't fit in 64 bits
-      refused e: there's no page 4
-      committed 1 f: 00010200
-      """
-    expect run(script) == printed(expected)
-    expect run_command("dump db") == printed("0:56 = 72057594037927936\n0:64 = 2\n1:0 = -1")
-  })
-}
-
-test "an order that stray bytes would get refused runs again on the repaired pages" with scenarios {
-  with_store(() => {
-    direct = """
-      order open: 0:0 = 250; 1:0 = 10; 2:0 = 600
-      scribble 1:0 00
-      order bo: need 1:0 >= 1; 1:0 -= 1; show 1:0
-      """
-    expect run(direct) == printed(
-      "committed 1 open\nsuspect 1:0-63\nrepaired: 1 replayed, 0 dropped\ncommitted 2 bo: 9"
-    )
-
-    through_another = """
-      scribble 0:0 5802
-      order tea: 2:0 -= 0:0; show 2:0
-      order cake: need 2:0 >= 100; 2:0 -= 100; show 2:0
-      """
-    expected = """
-      committed 3 tea: 0
-      suspect 0:0-63
-      dropped 3 tea: 2:0 -= 0:0; show 2:0  # read stray bytes in 0:0-63; showed 0
-      repaired: 0 replayed, 1 dropped
-      committed 4 cake: 500
-      """
-    expect run(through_another) == printed(expected, to_reenter: 1)
-
-    expect run("scribble 0:0 0000000000000080\nreenter 3")
-      == printed("suspect 0:0-63\nrepaired: 0 replayed, 0 dropped\ncommitted 5 tea: 250")
-  })
-}
-
-test "a refusal gives the repaired number, and leaves damage that no order read" with scenarios {
-  with_store(() => {
-    _ = run("order open: 1:0 = 9")
-    script = """
-      scribble 1:0 02
-      order bulk: need 1:0 >= 20; 1:0 -= 20
-      scribble 3:0 01
-      order bulk2: need 1:0 >= 30; 1:0 -= 30
-      order look: show 1:0
-      """
-    expected = """
-      suspect 1:0-63
-      repaired: 0 replayed, 0 dropped
-      refused bulk: 9 is less than 20
-      refused bulk2: 9 is less than 30
-      committed 2 look: 9
-      suspect 3:0-63
-      repaired: 1 replayed, 0 dropped
-      """
-    expect run(script) == printed(expected)
-  })
-}
-
-test "a bad line ends the run, and the orders before it stand" with scenarios {
-  with_store(() => {
-    expect run("order a: 0:0 = 1\n\norder b\norder c: 0:0 = 3") == CommandResult {
-      ..failure("line 3: expected order NAME: STEP; STEP; ..."),
-      stdout: "committed 1 a\n",
-    }
-
-    expect run("scribble 9:0 00") == failure("line 1: there's no page 9")
-    expect run_command("dump db") == printed("0:0 = 1")
-  })
-}
-
-fn cut_short(line: Int) -> CommandResult { failure("line {line}: it doesn't end with a newline") }
-
-test "half an order doesn't commit, and the orders before it stand" with scenarios {
-  with_store(() => {
-    expect run_command("run db", input: "order tip: 3:0 = 7\norder pay: 2:0 -= 5")
-      == CommandResult { ..cut_short(2), stdout: "committed 1 tip\n" }
-    expect run_command("dump db") == printed("3:0 = 7")
-  })
-}
-
-test "a dismissal that's cut short leaves the list alone" with scenarios {
-  with_store(() => {
-    _ = run(shop_script)
-    expect run_command("run db", input: "dismiss 3") == cut_short(1)
-    expect run_command("dropped db") == printed(shop_drops)
-  })
-}
-
-test "a missing newline is reported before any other mistake, and stops a crash" with scenarios {
-  with_store(() => {
-    for line in ["crash", "audit # note", "order", "scribble 9:0 00", "\u{feff}audit", "audit\r"] {
-      expect run_command("run db", input: line) == cut_short(1)
-    }
-
-    expect run_command("run db", input: "order café".bytes[..10]) == cut_short(1)
-  })
-}
-
-test "a last line that's blank or only a comment needs no newline" with scenarios {
-  with_store(() => {
-    last = each("", " \t", "\r", "# done", "  # order b: 0:0 = 2")
-    expect run_command("run db", input: "\u{feff}{last}") == CommandResult {}
-    expect run_command("run db", input: "\u{feff}order a: 0:0 = 1\r\n{last}")
-      == printed("committed 1 a")
-  })
-}
-
-test "a line that arrives in pieces waits for its newline" with scenarios {
-  with_store(() => {
-    process = start_run()
-    feed(process, "order a: 1:0 = 9\norder pay: 1:0 -= 5", reply: "committed 1 a\n")
-    expect finish(process, "; 2:0 += 5\n") == 0
-    expect run_command("dump db") == printed("1:0 = 4\n2:0 = 5")
   })
 }
 
@@ -305,14 +135,6 @@ test "a dropped order's line gives all that it showed, even if a recovery droppe
     expect run_command("dropped db") == listed
     _ = run("order b: 0:0 = 9")
     expect run_command("dropped db") == listed
-  })
-}
-
-test "a scribble that's undone before an audit leaves no suspect, so nothing is dropped"
-    with scenarios {
-  with_store(() => {
-    expect run("scribble 0:0 07\norder a: 1:0 = 0:0\nscribble 0:0 00") == printed("committed 1 a")
-    expect run_command("dump db") == printed("1:0 = 7")
   })
 }
 

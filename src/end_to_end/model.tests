@@ -281,7 +281,7 @@ pub fn Model.perform(edit self, line: Line) {
 }
 
 // Each scribble has a byte of its own, which this returns. One that exactly undid another would
-// leave no suspect region, which main.tests covers.
+// leave no suspect region, which audits.tests covers.
 fn Model.scribble(edit self, page: Int, offset: Int, size: Int) -> u8 {
   @scribbles += 1
   @script.add("scribble {page}:{offset} {(64 + @scribbles).hex(2).repeat(size)}\n")
