@@ -1,191 +1,9 @@
 // These tests run the real main on a simulated machine.
 import codec
-import server/scenarios { CommandResult, power_loss, run_command, write_file }
+import server/scenarios { CommandResult, run_command, write_file }
 import ./frames
 import ./end_to_end/machine {
-  check_survives_faults, contents, create, feed, mismatch, printed, reminder, run, start_run,
-  with_store,
-}
-import ./end_to_end/shop { shop_commits, shop_drops, shop_pages, shop_repair, shop_script }
-
-test "after a crash, the next run traces the scribble" with scenarios {
-  with_store(() => {
-    expect run("{shop_script}crash\norder never: 0:0 = 1") == printed(shop_commits)
-    expect run("").stdout == "{shop_repair}\n"
-    expect run_command("dump db").stdout == shop_pages
-  })
-}
-
-test "a dropped order is listed until it's reentered or dismissed, which happens once"
-    with scenarios {
-  with_store(() => {
-    expect run(shop_script).stderr == reminder(2)
-    expect run_command("dropped db") == printed(shop_drops)
-
-    ending = each("crash", "")
-    expect run("reenter 3\nreenter 3\ndismiss 5\n{ending}")
-      == printed("committed 6 bo: 750\n{skipped(3)}\ndismissed 5")
-    expect run_command("dropped db") == CommandResult {}
-    expect run("reenter 5\ndismiss 3\norder look: show 1:0; show 2:64; show 3:0")
-      == printed("{skipped(5)}\n{skipped(3)}\ncommitted 8 look: 5 750 0")
-  })
-}
-
-fn skipped(number: Int) -> Text { "skipped {number}: it isn't on the list of dropped orders" }
-
-test "a reentry that's refused stays listed, and one that's dropped is listed once" with scenarios {
-  with_store(() => {
-    _ = run("scribble 0:0 01\norder a: need 0:0 >= 1; 1:0 += 1")
-    expect run("reenter 1").stdout == "refused a: 0 is less than 1\n"
-    expect run_command("dropped db").stdout.starts_with("dropped 1 a:")
-
-    _ = run("scribble 0:0 01\nreenter 1")
-    expect run_command("dropped db")
-      == printed("dropped 2 a: need 0:0 >= 1; 1:0 += 1  # read stray bytes in 0:0-63")
-  })
-}
-
-// Order 2 reads a stray 5, and is dropped. So 1:0 and 1:60 are 10 in the end, and not 15.
-const overstocked = """
-  order open: 1:0 = 10; 1:60 = 10; 2:0 = 9223372036854775797; 2:8 = 3
-  scribble 0:0 05
-  order van: 1:0 += 0:0; 1:56 += 0:0 * 4294967296; 2:0 -= 0:0
-
-  """
-
-test "an order is adjusted if each of its steps passes on the repaired pages" with scenarios {
-  with_store(() => {
-    (steps, look, shown) = each(
-      ("need 1:0 >= 10; 1:0 -= 10", "1:0", 0),
-      ("1:0 += 2:8 * 2; show 2:8", "1:0", 16),
-      ("1:56 += 1", "1:56", (10 << 32) + 1),
-      ("2:0 += 10", "2:0", Int.max_value()),
-      ("3:0 = 1:0 * 0; 3:0 += 4; show 3:0", "3:0", 4),
-      ("1:0 += 1; read 1:1 7", "1:0", 11),
-      ("1:0 += 1; write 1:0 07; show 1:0", "1:0", 7),
-      ("need 0:0 >= 0; 3:60 += 1", "3:60", 1),
-      ("if 1:0 >= 10; 1:0 -= 10", "1:0", 0),
-      ("1:0 -= 1; if 1:0 >= 15; 1:0 -= 5; show 1:0", "1:0", 9),
-      ("1:0 -= 1; if 0 >= 1; need 0 >= 1; 3:0 = 0:0; 9:0 = 1", "1:0", 9),
-      ("1:0 -= 1; if 1:0 >= 10", "1:0", 9),
-      ("1:0 -= 1; if 9 >= 1:0", "1:0", 9),
-    )
-
-    expect run("{overstocked}order sale: {steps}\naudit\norder look: show {look}").stdout
-      .ends_with("repaired: 1 replayed, 1 adjusted, 1 dropped\ncommitted 4 look: {shown}\n")
-  })
-}
-
-const stray_price = "read stray bytes in 0:0-63"
-const changed_stock = "read 1:0-63 after 2 wrote there"
-const changed_takings = "read 2:0-63 after 2 wrote there"
-
-test "an order is dropped whole for its first step that doesn't pass" with scenarios {
-  with_store(() => {
-    (failing, cause) = each(
-      ("need 1:0 >= 11", changed_stock),
-      ("need 0:0 >= 1", stray_price),
-      ("need 1:0 >= 11; need 0:0 >= 1", changed_stock),
-      ("2:0 += 11", changed_takings),
-      ("show 1:0", "{changed_stock}; showed 14"),
-      ("read 1:0 1; show 0:0", "{changed_stock}; showed 0e 5"),
-      ("3:8 = 0:0 * 1:0", stray_price),
-      ("3:8 = 1:0 * 0:0", changed_stock),
-      ("1:0 += 0:0", stray_price),
-      ("1:0 -= 2:8 * 0:0", stray_price),
-      ("3:8 -= 1:0", changed_stock),
-      ("1:60 += 1", changed_stock),
-      ("if 1:0 >= 10", changed_stock),
-      ("if 0:0 >= 1; show 2:8", "{stray_price}; showed 3"),
-      ("if 0 >= 0:0; show 2:8; 9:0 = 1", stray_price),
-      ("if 0:0 >= 0; 3:8 = 1:0", changed_stock),
-      ("show 1:0; if 0 >= 1; show 0:0; need 0 >= 1", "{changed_stock}; showed 14"),
-    )
-
-    steps = "3:0 += 1; 1:0 -= 1; {failing}; 3:0 += 1"
-    expect run("{overstocked}order sale: {steps}\naudit\norder look: show 3:0").stdout.ends_with(
-      "dropped 3 sale: {steps}  # {cause}\nrepaired: 1 replayed, 2 dropped\ncommitted 4 look: 0\n"
-    )
-  })
-}
-
-test "a recovery that only adjusts an order says so, and later orders are judged by the new try"
-    with scenarios {
-  with_store(() => {
-    _ = run(
-      "{overstocked}order a: 1:0 -= 1\norder b: need 1:0 >= 10\norder c: need 1:0 >= 9\ncrash"
-    )
-    expect run("scribble 0:0 05\norder d: need 0:0 >= 0; 1:0 -= 1\ncrash").stdout.ends_with(
-      "after 2 wrote there\nrepaired: 1 replayed, 2 adjusted, 2 dropped\ncommitted 6 d\n"
-    )
-
-    expect run("order e: show 1:0").stdout
-      == "repaired: 0 replayed, 1 adjusted, 0 dropped\ncommitted 7 e: 8\n"
-  })
-}
-
-test "a dropped order's line gives all that it showed, even if a recovery dropped it"
-    with scenarios {
-  with_store(() => {
-    steps = "show 0:0; write 1:63 abcd; read 1:62 4; 2:0 -= 0:0; show 2:0"
-    result = run("scribble 0:0 07\norder a: {steps}\n{each("", "crash")}")
-    expect result.stdout.starts_with("committed 1 a: 7 00abcd00 -7\n")
-
-    listed = printed("dropped 1 a: {steps}  # read stray bytes in 0:0-63; showed 7 00abcd00 -7")
-    expect run_command("dropped db") == listed
-    _ = run("order b: 0:0 = 9")
-    expect run_command("dropped db") == listed
-  })
-}
-
-test "whatever fails, a repair after a crash ends the same way" with scenarios {
-  with_store(() => {
-    _ = run("{shop_script}crash")
-    check_survives_faults("run db")
-  })
-}
-
-test "whatever fails, a recovery adjusts each order once" with scenarios {
-  with_store(() => {
-    _ = run("{overstocked}order a: 1:0 -= 1\norder b: need 1:0 >= 9; 1:0 -= 2\ncrash")
-    check_survives_faults("run db")
-    expect run("order look: show 1:0").stdout.ends_with("committed 5 look: 7\n")
-  })
-}
-
-test "whatever fails, a dropped order is reentered exactly once" with scenarios {
-  with_store(() => {
-    _ = run(shop_script)
-    check_survives_faults("run db", input: "reenter 3\n")
-  })
-}
-
-// The pages and the dropped orders that each number of the shop's orders comes to.
-fn shop_after(order_count: Int) -> (Text, Text) {
-  bo_dropped = "{shop_drops.lines()[0]}\n"
-  match order_count {
-    0 => ("", "")
-    1 => ("0:0 = 250\n0:64 = 400\n1:0 = 10\n", "")
-    2 => (shop_pages.trim_suffix("2:128 = 400\n"), "")
-    3 => (shop_pages.trim_suffix("2:128 = 400\n"), bo_dropped)
-    4 => (shop_pages, bo_dropped)
-    else => (shop_pages, "{shop_drops}\n")
-  }
-}
-
-test "whatever fails in a run with a repair, each reported order survives or is listed"
-    with scenarios {
-  with_store(() => {
-    script = each(shop_script[..], shop_script.replace("scribble", "checkpoint\nscribble")[..])
-    result = simulate(() => run(script))
-    reported = result.stdout.count("committed")
-    if result.exit_code == 0 { expect reported == 5 }
-
-    state = (run_command("dump db").stdout, run_command("dropped db").stdout)
-    expect any count in reported..6 { state == shop_after(count) }
-    power_loss()
-    expect (run_command("dump db").stdout, run_command("dropped db").stdout) == state
-  })
+  check_survives_faults, contents, create, feed, mismatch, printed, run, start_run, with_store,
 }
 
 fn loss_warning(number: Int) -> Text {

@@ -1,6 +1,93 @@
 // Which orders a repair adjusts, and which it drops.
 import server/scenarios { run_command }
-import ./machine { printed, run, with_store }
+import ./machine { check_survives_faults, printed, run, with_store }
+
+// Order 2 reads a stray 5, and is dropped. So 1:0 and 1:60 are 10 in the end, and not 15.
+const overstocked = """
+  order open: 1:0 = 10; 1:60 = 10; 2:0 = 9223372036854775797; 2:8 = 3
+  scribble 0:0 05
+  order van: 1:0 += 0:0; 1:56 += 0:0 * 4294967296; 2:0 -= 0:0
+
+  """
+
+test "an order is adjusted if each of its steps passes on the repaired pages" with scenarios {
+  with_store(() => {
+    (steps, look, shown) = each(
+      ("need 1:0 >= 10; 1:0 -= 10", "1:0", 0),
+      ("1:0 += 2:8 * 2; show 2:8", "1:0", 16),
+      ("1:56 += 1", "1:56", (10 << 32) + 1),
+      ("2:0 += 10", "2:0", Int.max_value()),
+      ("3:0 = 1:0 * 0; 3:0 += 4; show 3:0", "3:0", 4),
+      ("1:0 += 1; read 1:1 7", "1:0", 11),
+      ("1:0 += 1; write 1:0 07; show 1:0", "1:0", 7),
+      ("need 0:0 >= 0; 3:60 += 1", "3:60", 1),
+      ("if 1:0 >= 10; 1:0 -= 10", "1:0", 0),
+      ("1:0 -= 1; if 1:0 >= 15; 1:0 -= 5; show 1:0", "1:0", 9),
+      ("1:0 -= 1; if 0 >= 1; need 0 >= 1; 3:0 = 0:0; 9:0 = 1", "1:0", 9),
+      ("1:0 -= 1; if 1:0 >= 10", "1:0", 9),
+      ("1:0 -= 1; if 9 >= 1:0", "1:0", 9),
+    )
+
+    expect run("{overstocked}order sale: {steps}\naudit\norder look: show {look}").stdout
+      .ends_with("repaired: 1 replayed, 1 adjusted, 1 dropped\ncommitted 4 look: {shown}\n")
+  })
+}
+
+const stray_price = "read stray bytes in 0:0-63"
+const changed_stock = "read 1:0-63 after 2 wrote there"
+const changed_takings = "read 2:0-63 after 2 wrote there"
+
+test "an order is dropped whole for its first step that doesn't pass" with scenarios {
+  with_store(() => {
+    (failing, cause) = each(
+      ("need 1:0 >= 11", changed_stock),
+      ("need 0:0 >= 1", stray_price),
+      ("need 1:0 >= 11; need 0:0 >= 1", changed_stock),
+      ("2:0 += 11", changed_takings),
+      ("show 1:0", "{changed_stock}; showed 14"),
+      ("read 1:0 1; show 0:0", "{changed_stock}; showed 0e 5"),
+      ("3:8 = 0:0 * 1:0", stray_price),
+      ("3:8 = 1:0 * 0:0", changed_stock),
+      ("1:0 += 0:0", stray_price),
+      ("1:0 -= 2:8 * 0:0", stray_price),
+      ("3:8 -= 1:0", changed_stock),
+      ("1:60 += 1", changed_stock),
+      ("if 1:0 >= 10", changed_stock),
+      ("if 0:0 >= 1; show 2:8", "{stray_price}; showed 3"),
+      ("if 0 >= 0:0; show 2:8; 9:0 = 1", stray_price),
+      ("if 0:0 >= 0; 3:8 = 1:0", changed_stock),
+      ("show 1:0; if 0 >= 1; show 0:0; need 0 >= 1", "{changed_stock}; showed 14"),
+    )
+
+    steps = "3:0 += 1; 1:0 -= 1; {failing}; 3:0 += 1"
+    expect run("{overstocked}order sale: {steps}\naudit\norder look: show 3:0").stdout.ends_with(
+      "dropped 3 sale: {steps}  # {cause}\nrepaired: 1 replayed, 2 dropped\ncommitted 4 look: 0\n"
+    )
+  })
+}
+
+test "a recovery that only adjusts an order says so, and later orders are judged by the new try"
+    with scenarios {
+  with_store(() => {
+    _ = run(
+      "{overstocked}order a: 1:0 -= 1\norder b: need 1:0 >= 10\norder c: need 1:0 >= 9\ncrash"
+    )
+    expect run("scribble 0:0 05\norder d: need 0:0 >= 0; 1:0 -= 1\ncrash").stdout.ends_with(
+      "after 2 wrote there\nrepaired: 1 replayed, 2 adjusted, 2 dropped\ncommitted 6 d\n"
+    )
+
+    expect run("order e: show 1:0").stdout
+      == "repaired: 0 replayed, 1 adjusted, 0 dropped\ncommitted 7 e: 8\n"
+  })
+}
+
+test "whatever fails, a recovery adjusts each order once" with scenarios {
+  with_store(() => {
+    _ = run("{overstocked}order a: 1:0 -= 1\norder b: need 1:0 >= 9; 1:0 -= 2\ncrash")
+    check_survives_faults("run db")
+    expect run("order look: show 1:0").stdout.ends_with("committed 5 look: 7\n")
+  })
+}
 
 // A day at a cafe. Page 0 has the prices, page 1 the stock, page 2 the bills, and 3:0 the takings.
 test "the sales that only moved a running total are kept" with scenarios {
