@@ -1,7 +1,8 @@
 // Helpers for the tests that run the real main on a simulated machine.
 import sim
 import server/scenarios {
-  CommandResult, HostProcess, check_all_or_nothing, read_file_bytes, run_command, write_file,
+  CommandResult, HostProcess, check_all_or_nothing, main_host, read_file_bytes, run_command,
+  write_file,
 }
 import /src/main
 
@@ -52,6 +53,13 @@ pub fn flip_bit(path: Str, at: Int) {
   var bytes = contents(path)
   bytes[at] ^= 1
   write_file(path, bytes)
+}
+
+// Commits an order that writes page 3, and fails to copy that page to the data file.
+pub fn interrupt_checkpoint(folder: Str, steps: Str = "3:0 = 100") {
+  main_host().edit_disk(disk => { disk.max_file_size = 3 * 4096 })
+  expect run("order mon: {steps}", folder).exit_code == 1
+  main_host().edit_disk(disk => { disk.max_file_size = 1 << 30 })
 }
 
 // Starts a run, and returns once it's waiting for its first input.

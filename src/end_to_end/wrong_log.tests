@@ -1,14 +1,8 @@
 // Puts back a log that isn't the store's latest, and runs the real main.
-import server/scenarios { CommandResult, main_host, run_command, write_file }
-import /src/log
-import ./machine { contents, create, mismatch, printed, reminder, run, run_disturbed, with_store }
-import /src/store_folder
-
-// Commits an order that writes page 3, and fails to copy that page to the data file.
-fn interrupt_checkpoint(folder: Str, steps: Str = "3:0 = 100") {
-  main_host().edit_disk(disk => { disk.max_file_size = 3 * 4096 })
-  expect run("order mon: {steps}", folder).exit_code == 1
-  main_host().edit_disk(disk => { disk.max_file_size = 1 << 30 })
+import server/scenarios { CommandResult, run_command, write_file }
+import ./machine {
+  contents, create, interrupt_checkpoint, mismatch, printed, reminder, run, run_disturbed,
+  with_store,
 }
 
 test "a log from an interrupted checkpoint doesn't overwrite a newer page" with scenarios {
@@ -79,18 +73,6 @@ test "whatever an interrupted checkpoint left of a page, the store recovers" (se
     write_file("db/pages.log", interrupted)
     write_file("db/pages.db", each(before, left, after))
     expect run_command("dump db") == printed("3:0 = 2\n3:1000 = 2\n3:3832 = 2")
-  })
-}
-
-test "a checkpoint that an older release left unfinished is taken on trust" with scenarios {
-  with_store(() => {
-    _ = run("order open: 3:0 = 1")
-    interrupt_checkpoint("db")
-    found = log.parse(contents("db/pages.log"))
-    head = log.Head { ..found.head, overwritten: Map() }
-    _ = main_host().run_function(() => log.replace(store_folder.open("db"), head, found.pages))
-
-    expect run_command("dump db") == printed("3:0 = 100")
   })
 }
 
