@@ -6,10 +6,9 @@ import ./data_file
 import ./engine
 import ./log
 import ./manifest { PageCount }
-import ./page
+import ./reports
 import ./session
 import ./store
-import ./view
 
 // A page that fails its audit never reaches the data file. The program has no other way to change a
 // file than those listed here, so it can't resize one, add to one, or rename or copy one over it.
@@ -55,44 +54,13 @@ Command is cli.Cli
 Create is cli.Cli { pages as "--pages N" }
 Run is cli.Cli { cache as "--cache PAGES" }
 
-// It lets go of the store before it prints, so that the list can be piped to `run`.
-fn list_dropped(folder: Path) {
-  orders = view.open(folder).into_dropped()
-  for order in orders { Console.print(session.describe(order)) }
-}
-
-// Returns the exit code, which is 1 if it had to leave out a page.
-fn dump(folder: Path) -> u8 {
-  opened = view.open(folder)
-  session.remind(opened.dropped.size)
-
-  var exit_code: u8 = 0
-  for number in 0..opened.page_count() {
-    saved = opened.page(u32(number)) catch e {
-      exit_code = match e {
-        data_file.DataFileError(damage) => io.report(1, "stray: {damage}")
-        io.Error(failure) => io.report(1, "stray: page {number} can't be read: {failure}")
-      }
-
-      continue
-    }
-
-    for offset in 0..page.usable_size by 8 {
-      value = Int.wrap(saved.image.load_le64(offset))
-      if value != 0 { Console.print("{number}:{offset} = {value}") }
-    }
-  }
-
-  exit_code
-}
-
 fn perform(command: Command) -> u8 {
   match command {
     :create(folder, options) => store.create(folder.path(), options.pages)
     :run(folder, options) =>
       session.run(folder.path(), engine.Limits { cached_pages: options.cache }, io.stdin())
-    :dropped(folder) => list_dropped(folder.path())
-    :dump(folder) => return dump(folder.path())
+    :dropped(folder) => reports.list_dropped(folder.path())
+    :dump(folder) => return reports.dump(folder.path())
   }
 
   0

@@ -1,9 +1,10 @@
 // Drives the engine from a script, and reports what happens.
 import io
 import system { Stdout }
-import ./engine { Engine, Limits, NoSuchPage, Repair }
-import ./log { Dropped }
+import ./engine { Engine, Limits, NoSuchPage }
+import ./log
 import ./orders
+import ./reports
 import ./script { Line, Order, SyntaxError }
 import ./store
 
@@ -53,7 +54,7 @@ pub fn run(path: Path, limits: Limits, take input: io.Reader) {
   }
 
   session.checkpoint()
-  remind(session.engine.dropped.size)
+  reports.remind(session.engine.dropped.size)
 }
 
 // Buffers all of the next line, and returns false if the input ends first. `read_line` doesn't say.
@@ -65,13 +66,6 @@ fn wait_for_newline(edit input: io.Reader) -> Bool {
   }
 
   true
-}
-
-// A repair's own report is lost if the process is killed just after it, so later runs say this.
-pub fn remind(dropped_count: Size) {
-  if dropped_count == 0 { return }
-  count = dropped_count.with_noun("order", "orders")
-  io.print_error("stray: {count} to reenter, which `stray dropped` lists")
 }
 
 // Returns false if the line says to stop without a checkpoint.
@@ -142,23 +136,5 @@ fn Session.flush(edit self) {
 }
 
 fn Session.note_repairs(edit self) {
-  for repair in @engine.take_repairs() {
-    for part in repair.suspects { @output.add("suspect {part}\n") }
-    for order in repair.dropped { @output.add("{describe(order)}\n") }
-    @output.add("repaired: {repair.replayed} replayed, ")
-    if repair.adjusted > 0 { @output.add("{repair.adjusted} adjusted, ") }
-    @output.add("{repair.dropped.size} dropped\n")
-  }
-}
-
-// Returns the line that reports a dropped order.
-pub fn describe(dropped: Dropped) -> Text {
-  cause = if dropped.after is some(writer) {
-    "read {dropped.region} after {writer} wrote there"
-  } else {
-    "read stray bytes in {dropped.region}"
-  }
-
-  showed = if dropped.shown.is_empty() { "" } else { "; showed{dropped.shown}" }
-  "dropped {dropped.number} {dropped.order}  # {cause}{showed}"
+  for repair in @engine.take_repairs() { reports.add_repair(edit @output, repair) }
 }

@@ -70,5 +70,6 @@ fn evaluate<E>(value: Value, look: fn(Span) -> List<u8> fails E) -> Int {
   }
 }
 
-fn number_in(bytes: [u8]) -> Int { Int.wrap(bytes.load_le64(0)) }
+// A number is signed and little-endian.
+pub fn number_in(bytes: [u8]) -> Int { Int.wrap(bytes.load_le64(0)) }
 fn bytes_of(number: Int) -> List<u8> { copy u64.wrap(number).le_bytes()[..] }
