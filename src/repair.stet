@@ -13,7 +13,10 @@ import ./data_file { DataFile }
 import ./history { Checkpoint, Verdict, verdict, writes_of }
 import ./log { Contents, Dropped, Entry, LogDamaged, encoded, spells }
 import ./page { AuditFailed, PageNumber, region_size }
-import ./retry { retry }
+import ./retry { is_contained, retry }
+import ./transaction { Transaction }
+
+part proofs/repair
 
 pub type Replay {
   pub readonly clean: Cache = Cache.new(),
@@ -118,29 +121,8 @@ pub fn Replay.listed(self, earlier: [Dropped]) -> List<Dropped> {
 
 pub fn Replay.into_cache(take self) -> Cache { take @clean }
 
-// Whether the entry read a byte that the clean pages don't have there.
-spec fn read_wrong_byte(clean: Cache, entry: Entry) -> Bool {
-  any seen in entry.reads { not clean.has_bytes(seen) }
-}
-
-fn still_holds(clean: Cache, seen: Patch) -> Bool {
-  claim result == clean.has_bytes(seen) and clean.pages.has(seen.region.page)
-
-  clean.region(seen.region)[seen.start..seen.start + seen.bytes.size] == seen.bytes
-}
-
-// Whether the pages are what these writes make of those before.
-spec fn has_had(clean: Cache, before: Cache, writes: [Patch]) -> Bool {
-  every id: RegionId {
-    every at in 0..region_size {
-      clean.byte(id, at) == byte_after(writes, id, at, before.byte(id, at))
-    }
-  }
-}
-
-spec fn hits_damage(clean: Cache, writes: [Patch]) -> Bool {
-  any write in writes { not clean.is_sound_at(write.region) }
-}
+// What becomes of an entry. It's replayed if it read no wrong byte, and otherwise a Retry decides.
+type Fate = replayed | adjusted(Transaction) | dropped(cause: RegionId, shown: Text)
 
 // Replays, adjusts or drops the entry. The pages that it touched have to be loaded.
 fn Replay.step(edit self, entry: Entry) {
@@ -185,57 +167,45 @@ fn Replay.step(edit self, entry: Entry) {
 
   if entry.number != @next_number { fail LogDamaged {} }
 
-  // The steps below show that what it finds in the loaded pages holds of the whole checkpoint.
-  spec before = @clean
-  if not entry.reads.all(seen => still_holds(@clean, seen)) {
-    prove every checkpoint: Checkpoint {
-      if checkpoint.includes(before.saved) {
-        any seen in entry.reads { not checkpoint.has_bytes(before.writes, seen) }
-      }
+  fate = judge(entry, @clean)
+  proof fate_gives_verdict(self, entry, fate)
+
+  match fate {
+    :replayed => make_writes(edit @clean, entry.writes)
+    :adjusted(again) => {
+      make_writes(edit @clean, again.writes)
+      @adjusted += 1
     }
-
-    match retry(entry, @clean) {
-      :adjusted(again) => {
-        spec kept = Entry { ..entry, reads: again.reads, writes: again.writes }
-        prove every checkpoint: Checkpoint {
-          every seen in entry.reads {
-            if checkpoint.includes(before.saved) {
-              before.has_bytes(seen) == checkpoint.has_bytes(before.writes, seen)
-            }
-          }
-        }
-
-        prove every checkpoint: Checkpoint {
-          if checkpoint.includes(before.saved) { checkpoint.allows(before.writes, entry, kept) }
-        }
-
-        if not @clean.apply(again.writes) { fail AuditFailed {} }
-        @adjusted += 1
-        @retries = proof_only(@retries + [some(kept)])
-        @outcome =
-          proof_only(Verdict { ..@outcome, kept: @outcome.kept + [kept], adjusted: @adjusted })
-      }
-      :dropped(region, shown) => {
-        after = @dropped_writers.get(region)
-        @dropped.push(Dropped { number: entry.number, order: entry.order, region, after, shown })
-        for write in entry.writes { @dropped_writers[write.region] = entry.number }
-        @retries = proof_only(@retries + [none])
-        @outcome = proof_only(Verdict { ..@outcome, dropped: @outcome.dropped + [entry] })
-      }
+    :dropped(region, shown) => {
+      after = @dropped_writers.get(region)
+      @dropped.push(Dropped { number: entry.number, order: entry.order, region, after, shown })
+      for write in entry.writes { @dropped_writers[write.region] = entry.number }
     }
-  } else {
-    prove every checkpoint: Checkpoint {
-      every seen in entry.reads {
-        if checkpoint.includes(before.saved) { checkpoint.has_bytes(before.writes, seen) }
-      }
-    }
-
-    if not @clean.apply(entry.writes) { fail AuditFailed {} }
-    @retries = proof_only(@retries + [none])
-    @outcome = proof_only(Verdict { ..@outcome, kept: @outcome.kept + [entry] })
   }
 
   if entry.settles is some(number) { @settled.add(number) }
-  @entries = proof_only(@entries + [entry])
   @next_number += 1
+
+  @entries = proof_only(@entries + [entry])
+  @retries = proof_only(@retries + [new_try(entry, fate)])
+  @outcome = proof_only(outcome_after(@outcome, entry, fate))
+}
+
+fn judge(entry: Entry, clean: Cache) -> Fate {
+  if entry.reads.all(seen => still_holds(clean, seen)) { return :replayed }
+
+  match retry(entry, clean) {
+    :adjusted(again) => :adjusted(again)
+    :dropped(cause, shown) => :dropped(cause, shown)
+  }
+}
+
+fn still_holds(clean: Cache, seen: Patch) -> Bool {
+  claim result == clean.has_bytes(seen) and clean.pages.has(seen.region.page)
+
+  clean.region(seen.region)[seen.start..seen.start + seen.bytes.size] == seen.bytes
+}
+
+fn make_writes(edit clean: Cache, writes: [Patch]) {
+  if not clean.apply(writes) { fail AuditFailed {} }
 }
