@@ -133,7 +133,7 @@ pub fn DataFile.record(edit self, numbers: [PageNumber], pages: Map<PageNumber, 
   for number in numbers { @manifest.record(number, pages[number].image) }
 }
 
-pub fn DataFile.check_in_place(self, folder: StoreFolder) { folder.check_file(:pages, @file) }
+pub fn DataFile.check_in_place(self, folder: StoreFolder) { folder.check_in_place(:pages, @file) }
 
 // Writes these of the pages in place, and syncs them. A crash can tear any of them, so the caller
 // has to have a durable copy.
@@ -162,9 +162,9 @@ pub fn DataFile.save(
   }
 
   // It's seen to be the store's file both before and after.
-  claim before io.File.write_at(_, _, _) { StoreFolder.check_file returned _ }
+  claim before io.File.write_at(_, _, _) { StoreFolder.check_in_place returned _ }
   claim if succeeds {
-    after io.File.sync returned _ { StoreFolder.check_file returned _ }
+    after io.File.sync returned _ { StoreFolder.check_in_place returned _ }
   }
 
   @check_in_place(folder)

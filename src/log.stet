@@ -241,9 +241,9 @@ pub fn Writer.sync(edit self, folder: StoreFolder) {
   }
 
   // It's seen to be the store's log both before and after.
-  claim before io.File.write_at(_, _, _) { StoreFolder.check_file returned _ }
+  claim before io.File.write_at(_, _, _) { StoreFolder.check_in_place returned _ }
   claim if succeeds {
-    after io.File.sync returned _ { StoreFolder.check_file returned _ }
+    after io.File.sync returned _ { StoreFolder.check_in_place returned _ }
   }
 
   claim if succeeds {
@@ -255,10 +255,10 @@ pub fn Writer.sync(edit self, folder: StoreFolder) {
   if @batch.is_empty() { return }
 
   frame = frames.wrap(@batch, @generation, @synced_size)
-  folder.check_file(:log, @file)
+  folder.check_in_place(:log, @file)
   @file.write_at(@synced_size, frame)
   @file.sync()
-  folder.check_file(:log, @file)
+  folder.check_in_place(:log, @file)
   @synced_size += frame.size
   @synced_body = proof_only(@synced_body + @batch)
   @batch.clear()
@@ -277,7 +277,7 @@ pub fn Writer.hand_over(
   claim if succeeds { result.entries.is_empty() }
 
   names = name_count(@file)
-  if names > 0 { folder.check_file(:log, @file) }
+  if names > 0 { folder.check_in_place(:log, @file) }
   size = replace(folder, head, pages)
   if names > 0 and name_count(@file) == names and folder.shows_deletions() {
     fail Moved { name: @file.name }
@@ -291,7 +291,7 @@ pub fn Writer.read_back(edit self, folder: StoreFolder) -> Contents {
   claim @entries == old @entries
 
   @sync(folder)
-  folder.check_file(:log, @file)
+  folder.check_in_place(:log, @file)
   contents = parse(@file.read_all())
   if contents.end != @synced_size { fail LogDamaged {} }
 

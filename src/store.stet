@@ -1,5 +1,4 @@
-// The folder that holds a store's files.
-import file_changes
+// Creates, finds and opens a store, which is a data file and its log in one folder.
 import io
 import ./data_file { DataFile }
 import ./log
@@ -28,7 +27,7 @@ fn lock_folder(folder: StoreFolder) -> io.Lock {
 // A store whose data file has gone is still a store, since its log may have the only copy of some
 // orders. But a `create` that was interrupted leaves a log too, which has none.
 fn has_store(folder: StoreFolder) -> Bool {
-  if folder.held.exists(StoreFile.pages.file_name) { return true }
+  if folder.held.exists(StoreFile.pages.file_name()) { return true }
 
   found = log.read(folder) catch io.Error { reason: :missing, .. } { return false }
   contents = log.parse(found) catch log.LogDamaged {} { return true }
@@ -67,7 +66,7 @@ pub fn open(take folder: StoreFolder) -> Opened {
   }
 
   lock = lock_folder(folder)
-  _ = file_changes.remove_temps(folder.path)
+  folder.remove_temps()
   contents = log.parse(log.read(folder))
   file = data_file.open(folder, contents.head.manifest)
 
