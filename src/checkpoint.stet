@@ -4,8 +4,10 @@ import ./data_file { DataFile }
 import ./log { Dropped, Head }
 import ./store_folder { StoreFolder }
 
-// The pages go to the log first. Once that's replaced the checkpoint has happened, and if the copy
-// to the data file is interrupted, the recovery makes it again. Returns the new log's writer.
+// A checkpoint writes two logs. The first holds the changed pages, and once it's in place the
+// checkpoint has happened: if their copy to the data file is interrupted, a recovery makes it
+// again. After that copy, a bare log with just the head takes its place. Returns the bare log's
+// writer.
 pub fn save(
   folder: StoreFolder,
   edit file: DataFile,
@@ -39,14 +41,27 @@ pub fn save(
   dirty = cache.dirty.keys().sorted()
   overwritten = Map.of(dirty, number => (number, file.manifest.fingerprint_of(number)))
   file.record(dirty, cache.pages)
-  var head = Head { next_number, dropped, manifest: file.manifest }
-  head.generation = log.new_generation()
-  if dirty.is_empty() { return writer.hand_over(folder, head, cache.pages) }
 
-  head = Head { ..head, saved_pages: dirty, overwritten }
-  interim = writer.hand_over(folder, head, cache.pages)
-  file.save(head.saved_pages, cache.pages, folder)
+  first_head = Head {
+    generation: log.new_generation(),
+    next_number,
+    saved_pages: dirty,
+    dropped,
+    manifest: file.manifest,
+    overwritten,
+  }
 
-  head = Head { ..head, generation: log.new_generation(), saved_pages: [], overwritten: Map() }
-  interim.hand_over(folder, head, cache.pages)
+  first_log = writer.hand_over(folder, first_head, cache.pages)
+  if first_head.saved_pages.is_empty() { return first_log }  // It's already bare.
+
+  file.save(first_head.saved_pages, cache.pages, folder)
+
+  bare_head = Head {
+    ..first_head,
+    generation: log.new_generation(),
+    saved_pages: [],
+    overwritten: Map(),
+  }
+
+  first_log.hand_over(folder, bare_head, cache.pages)
 }

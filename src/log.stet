@@ -276,12 +276,19 @@ pub fn Writer.hand_over(
 ) -> Writer {
   claim if succeeds { result.entries.is_empty() }
 
-  names = name_count(@file)
-  if names > 0 { folder.check_in_place(:log, @file) }
-  size = replace(folder, head, pages)
-  if names > 0 and name_count(@file) == names and folder.shows_deletions() {
-    fail Moved { name: @file.name }
+  names_before = name_count(@file)
+  was_deleted = names_before == 0
+  if was_deleted {
+    return open(folder, head.generation, replace(folder, head, pages))
   }
+
+  folder.check_in_place(:log, @file)
+  size = replace(folder, head, pages)
+
+  // Being replaced costs a file one of its names. If this log still has them all, it was moved out
+  // of the way after the check, unless the disk hides deletions.
+  kept_its_names = name_count(@file) == names_before
+  if kept_its_names and folder.shows_deletions() { fail Moved { name: @file.name } }
 
   open(folder, head.generation, size)
 }
