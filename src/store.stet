@@ -27,7 +27,7 @@ fn lock_folder(folder: StoreFolder) -> io.Lock {
 // A store whose data file has gone is still a store, since its log may have the only copy of some
 // orders. But a `create` that was interrupted leaves a log too, which has none.
 fn has_store(folder: StoreFolder) -> Bool {
-  if folder.held.exists(StoreFile.pages.file_name()) { return true }
+  if folder.held.exists(StoreFile.pages.file_name) { return true }
 
   found = log.read(folder) catch io.Error { reason: :missing, .. } { return false }
   contents = log.parse(found) catch log.LogDamaged {} { return true }

@@ -10,18 +10,10 @@ import io
 
 pub type StoreFolder { pub readonly held: io.Folder, path: Path }
 
-pub type StoreFile = pages | log
-
-// The files' names are only spelled here. They have to be part of a path's literal: a name that's
-// interpolated counts as data, and then a link such as ../shop/data would be refused.
-fn StoreFile.path_in(self, folder: Path) -> Path {
-  match self {
-    :pages => "{folder}/pages.db"
-    :log => "{folder}/pages.log"
-  }
+pub table StoreFile | file_name: Str {
+  pages             | "pages.db"
+  log               | "pages.log"
 }
-
-pub fn StoreFile.file_name(self) -> Text { @path_in(".").display().trim_prefix("./") }
 
 pub data Moved { name: Text }
 
@@ -33,20 +25,20 @@ pub fn open(path: Path) -> StoreFolder { StoreFolder { held: io.Folder.open_to_e
 
 // The file keeps its own name, even if that's a link.
 pub fn StoreFolder.open_file(self, which: StoreFile) -> io.File {
-  claim if succeeds { result.name == @held.name_of(which.file_name()) }
+  claim if succeeds { result.name == @held.name_of(which.file_name) }
   claim before io.Folder.open_to_write(_, place, _, _, _) {
     last StoreFolder.resolve(_, asked) returned found and asked == which and found == place
   }
 
   opened = @held.open_to_write(@resolve(which), create: false)
-  io.File.of(opened.into_handle(), @held.name_of(which.file_name()))
+  io.File.of(opened.into_handle(), @held.name_of(which.file_name))
 }
 
 // Returns where in the folder a file really is, since its name may be a link.
 pub fn StoreFolder.resolve(self, which: StoreFile) -> Text {
-  claim if succeeds { io.real_path called or result == which.file_name() }
+  claim if succeeds { io.real_path called or result == which.file_name }
 
-  name = which.file_name()
+  name = which.file_name
   if @held.stat(name)?.kind is not some(:link) { return name }
 
   // A held folder follows no links, so this goes by the path. The answer is only used in `held`.
@@ -55,7 +47,14 @@ pub fn StoreFolder.resolve(self, which: StoreFile) -> Text {
 }
 
 // This may lead to another store's file, so whatever writes there has to call `check_path`.
-pub fn StoreFolder.path_of(self, which: StoreFile) -> Path { which.path_in(@path) }
+pub fn StoreFolder.path_of(self, which: StoreFile) -> Path {
+  // The names can't come from the table: an interpolated name counts as outside data, and then a
+  // link such as ../shop/data is refused. A test keeps the two spellings the same.
+  match which {
+    :pages => "{@path}/pages.db"
+    :log => "{@path}/pages.log"
+  }
+}
 
 // Fails unless the folder's path still leads to it.
 pub fn StoreFolder.check_path(self) {
