@@ -34,7 +34,9 @@ pub fn save(
     head.next_number == next_number and head.dropped == dropped
   }
 
-  claim if succeeds { log.replace returned _ and result.entries.is_empty() }
+  claim if succeeds {
+    log.replace returned _ and result.entries.is_empty() and result.belongs_to(folder)
+  }
 
   file.check_in_place(folder)
 

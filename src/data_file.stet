@@ -162,9 +162,9 @@ pub fn DataFile.save(
   }
 
   // It's seen to be the store's file both before and after.
-  claim before io.File.write_at(_, _, _) { StoreFolder.check_in_place returned _ }
+  claim before io.File.write_at(file, _, _) { folder.saw_in_place(:pages, file) }
   claim if succeeds {
-    after io.File.sync returned _ { StoreFolder.check_in_place returned _ }
+    after io.File.sync returned _ { folder.saw_in_place(:pages, @file) }
   }
 
   @check_in_place(folder)

@@ -60,6 +60,8 @@ pub type Engine {
   // Only proofs have this: how many entries the log had been given then.
   checked_entries: ProofOnly<Size> = proof_only(0),
 }
+  claim @writer.belongs_to(@folder)
+
   // Since the checkpoint, the log has been given each write that the pages have had, in order.
   claim @cache.writes == writes_of(@writer.entries)
   claim @next_number == @checkpoint_number + @writer.entries.size

@@ -199,11 +199,15 @@ pub type Writer {
 
 // Opens the log that was just read or written. One of another size is a copy that's under way.
 pub fn open(folder: StoreFolder, generation: u64, size: Size) -> Writer {
-  claim if succeeds { result.entries.is_empty() }
+  claim if succeeds { result.entries.is_empty() and result.belongs_to(folder) }
 
   file = folder.open_file(:log)
   if file.size() != size { fail Moved { name: file.name } }
   Writer { file, generation, bare_size: size, synced_size: size }
+}
+
+pub spec fn Writer.belongs_to(self, folder: StoreFolder) -> Bool {
+  @file.name == folder.held.name_of("pages.log")
 }
 
 // What the log holds after its head, without the frames' headers, once it's synced.
@@ -221,7 +225,18 @@ pub fn Writer.add(edit self, entry: Entry) {
 }
 
 pub fn Writer.sync(edit self, folder: StoreFolder) {
-  claim before io.File.write_at(file, _, _) { file.name.ends_with("pages.log") }
+  proved require @belongs_to(folder)
+
+  // It only writes this store's log, which is seen to be in its place before and after.
+  claim before io.File.write_at(file, _, _) {
+    identical(file, old @file)
+      and file.name == folder.held.name_of("pages.log")
+      and folder.saw_in_place(:log, file)
+  }
+
+  claim if succeeds {
+    after io.File.sync returned _ { folder.saw_in_place(:log, old @file) }
+  }
 
   // The batch is written after the last one, and then synced.
   claim if succeeds and not (old @batch).is_empty() {
@@ -238,12 +253,6 @@ pub fn Writer.sync(edit self, folder: StoreFolder) {
 
   claim if succeeds {
     after io.File.write_at returned _ { io.File.sync returned _ }
-  }
-
-  // It's seen to be the store's log both before and after.
-  claim before io.File.write_at(_, _, _) { StoreFolder.check_in_place returned _ }
-  claim if succeeds {
-    after io.File.sync returned _ { StoreFolder.check_in_place returned _ }
   }
 
   claim if succeeds {
@@ -274,7 +283,7 @@ pub fn Writer.hand_over(
   head: Head,
   pages: Map<PageNumber, Page>,
 ) -> Writer {
-  claim if succeeds { result.entries.is_empty() }
+  claim if succeeds { result.entries.is_empty() and result.belongs_to(folder) }
 
   names_before = name_count(@file)
   was_deleted = names_before == 0
@@ -295,6 +304,7 @@ pub fn Writer.hand_over(
 
 // Syncs the log and reads it all back. There has been no crash, so a bad last batch is damage.
 pub fn Writer.read_back(edit self, folder: StoreFolder) -> Contents {
+  proved require @belongs_to(folder)
   claim @entries == old @entries
 
   @sync(folder)

@@ -65,7 +65,26 @@ pub fn StoreFolder.check_path(self) {
 // be in another store by now, and after its sync, since a copy that has taken its name may lack
 // that.
 pub fn StoreFolder.check_in_place(self, which: StoreFile, file: io.File) {
+  claim if succeeds {
+    last StoreFolder.resolve(_, asked) returned place
+      and asked == which
+      and last io.Folder.stat(folder, name) returned found
+      and identical(folder, @held)
+      and name == place
+      and last io.File.stat(checked) returned opened
+      and identical(checked, file)
+      and found is some(named)
+      and named.is_same_file(opened)
+  }
+
   if not is_same(@held.stat(@resolve(which)), file.stat()) { fail Moved { name: file.name } }
+}
+
+// Whether this open file has passed that check, as this store's file of this kind.
+pub spec fn StoreFolder.saw_in_place(self, which: StoreFile, file: io.File) -> Bool {
+  any StoreFolder.check_in_place(folder, asked, checked) returned _ {
+    identical(folder, self) and asked == which and identical(checked, file)
+  }
 }
 
 fn is_same(found: io.Stat?, held: io.Stat?) -> Bool {
