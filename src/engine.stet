@@ -3,14 +3,14 @@
 // The data file changes only at a checkpoint, so it and the log can always rebuild the pages
 // without trusting anything that's in memory. After a failure, drop the Engine and open it again.
 import io
-import unix { Stderr }
 import ./address { Patch, RegionId, Span, Suspect }
 import ./cache { Cache }
 import ./checkpoint
 import ./data_file { DataFile }
 import ./history { Checkpoint, Scribble, is_faithful, is_scribbled, verdict, writes_of }
 import ./log { Dropped, Entry }
-import ./page { AuditFailed, Page, PageNumber, region_size }
+import ./page { Page, PageNumber, region_size }
+import ./recovery { Recovered }
 import ./repair
 import ./store
 import ./store_folder { StoreFolder }
@@ -103,38 +103,22 @@ pub fn open(take folder: StoreFolder, limits: Limits = Limits {}) -> Engine {
     last log.parse returned parsed and identical(contents, parsed)
   }
 
-  recover(store.open(folder), limits)
-}
-
-pub fn recover(take opened: store.Opened, limits: Limits) -> Engine {
-  claim if succeeds { Engine.rebuild returned _ }
-  claim before Engine.rebuild(_, replayed, _) { identical(replayed, opened.contents) }
-
-  store.Opened { folder, lock, contents, file } = take opened
-
-  // A killed process may have replaced the log without making its name durable.
-  folder.held.sync()
-  writer = log.open(folder, contents.head.generation, contents.size)
+  store.Opened { lock, contents, file } = store.open(folder)
+  writer = store.open_writer(folder, contents)
   var engine = Engine { _lock: lock, folder, limits, file, writer }
   engine.rebuild(contents, [])
 
   engine
 }
 
-// Goes back to the log's checkpoint, replays, adjusts or drops each entry, and saves the result as
-// a new checkpoint. Until that's saved the log is as it was, so this can be begun again.
+// Recovers the store from this log, and goes on from the result.
 fn Engine.rebuild(edit self, contents: log.Contents, suspects: [Suspect]) {
   proved require @writer.entries.is_empty()
 
-  // The engine goes on from just what the replay of this log made.
-  claim before repair.replay(replayed, _) {
-    identical(replayed, contents)
-      and (contents.pages.is_empty()
-        or any DataFile.save(_, numbers, pages) returned _ {
-          numbers == contents.head.saved_pages and identical(pages, contents.pages)
-        })
-  }
+  claim if succeeds { recovery.recover returned _ }
+  claim before recovery.recover(_, recovered, _, _) { identical(recovered, contents) }
 
+  // The engine goes on from just what the replay of this log made.
   claim if succeeds {
     last repair.replay returned replay
       and identical(@cache.pages, replay.clean.pages)
@@ -148,79 +132,46 @@ fn Engine.rebuild(edit self, contents: log.Contents, suspects: [Suspect]) {
       }
   }
 
-  // That's what it saves, too.
-  claim if succeeds and not contents.is_bare { checkpoint.save returned _ }
-  claim before checkpoint.save(_, _, cache, next_number, listed) {
-    last repair.replay returned replay
-      and identical(cache, replay.clean)
-      and next_number == replay.next_number
-      and every order: Dropped {
-        listed.has(order) == replay.is_listed(contents.head.dropped, order)
-      }
-  }
-
-  // No bytes of the log are given up until the user has been told which orders they may have held.
-  claim before checkpoint.save(_, _, _, next_number, _) {
-    not contents.has_unreadable_end or warn_of_loss(next_number) returned _
-  }
-
-  claim if not contents.has_unreadable_end { warn_of_loss never called }
-
-  // The log's pages aren't copied over any that were saved after it.
-  claim before DataFile.save(_, _, _, _) {
-    contents.pages.is_empty()
-      or DataFile.check_interrupted(overwritten: contents.head.overwritten) returned _
-  }
-
-  if not contents.pages.is_empty() {
-    @file.check_interrupted(contents.head.overwritten)
-    @file.record(contents.head.saved_pages, contents.pages)
-    @file.save(contents.head.saved_pages, contents.pages, @folder)
-  }
-
-  replay = repair.replay(contents, @file)
-  next_number = replay.next_number
-  listed = replay.listed(contents.head.dropped)
-  dropped = copy replay.dropped
-  adjusted = replay.adjusted
-  replayed = next_number - replay.first_number - adjusted - dropped.size
-  var clean = replay.into_cache()
-
-  if not clean.audit().is_empty() { fail AuditFailed {} }
-  if contents.has_unreadable_end { warn_of_loss(next_number) }
-  if not contents.is_bare or contents.head.manifest is none {
-    @writer = checkpoint.save(@folder, edit @file, clean, next_number, listed, @writer)
-  }
-
-  clean.mark_saved()
-  @cache = clean
-  @next_number = next_number
-  @checkpoint_number = next_number
-  @dropped = Map.of(listed, order => (order.number, order))
-  if not suspects.is_empty() or adjusted > 0 or not dropped.is_empty() {
-    @repairs.push(Repair { suspects, replayed, adjusted, dropped })
-  }
+  recovered = recovery.recover(@folder, contents, edit @file, edit @writer)
+  @note_repair(recovered.replay, suspects)
+  @go_on_from(recovered)
 }
 
-// Fails if the warning can't be written, so that the log is kept for a recovery that can give it.
-fn warn_of_loss(first_lost: Size) {
-  claim if succeeds { Stderr.write returned :done }
+// A recovery that only replayed orders isn't reported.
+fn Engine.note_repair(edit self, replay: repair.Replay, suspects: [Suspect]) {
+  if suspects.is_empty() and replay.adjusted == 0 and replay.dropped.is_empty() { return }
 
-  warning = "stray: discarded the unreadable end of the log; "
-    + "any order reported as number {first_lost} or later is lost\n"
-  if Stderr.write(warning) is :failed(reason) { fail io.Error { path: "standard error", reason } }
+  @repairs.push(Repair {
+    suspects,
+    replayed: replay.replayed(),
+    adjusted: replay.adjusted,
+    dropped: replay.dropped,
+  })
+}
+
+// Takes the pages and the list of a recovery that has been saved.
+fn Engine.go_on_from(edit self, take recovered: Recovered) {
+  proved require @writer.entries.is_empty()
+  claim identical(@cache.pages, (old recovered).replay.clean.pages)
+  claim @next_number == (old recovered).replay.next_number
+  claim every _, order in @dropped { (old recovered).listed.has(order) }
+  claim every order in (old recovered).listed { @dropped.has(order.number) }
+
+  Recovered { replay, listed } = take recovered
+  @next_number = replay.next_number
+  @checkpoint_number = replay.next_number
+  @dropped = Map.of(listed, order => (order.number, order))
+  @cache = replay.into_cache()
+  @cache.mark_saved()
 }
 
 // Returns the repairs that have been made since it was last called. They're already durable.
 pub fn Engine.take_repairs(edit self) -> List<Repair> { replace(edit @repairs, []) }
 
 // Returns the orders that need reentering, oldest first.
-pub fn Engine.dropped_orders(self) -> List<Dropped> {
+fn Engine.dropped_orders(self) -> List<Dropped> {
   @dropped.values().sorted_by(order => order.number)
 }
-
-// Returns the data file as the last checkpoint left it, and the lock that keeps it so.
-pub fn Engine.into_file(take self) -> (io.Lock, DataFile) { (take @_lock, take @file) }
 
 fn Engine.load(edit self, number: PageNumber) {
   if @cache.pages.has(number) { return }
@@ -383,6 +334,8 @@ pub fn Engine.audit(edit self) {
     every part: Suspect { not @cache.is_damaged_at(part) }
   }
 
+  claim if succeeds { @unchecked_reads.is_empty() }
+
   // Damage is only ever cleared by a replay of the log. Without any, it just marks reads checked.
   spec is_damaged = any part: Suspect { (old @cache).is_damaged_at(part) }
   claim if not is_damaged { succeeds and @was_only_checked(old self) }
@@ -400,14 +353,23 @@ pub fn Engine.audit(edit self) {
   if suspects.is_empty() { return @mark_reads_checked() }
 
   contents = @writer.read_back(@folder)
+  @start_over(contents)
+  @rebuild(contents, suspects)
+}
+
+// Opens both files again, and forgets the pages and all that was done to them since the checkpoint.
+// So a repair begins just as the recovery after a crash does, with only the files to go by.
+fn Engine.start_over(edit self, contents: log.Contents) {
+  claim if succeeds { @writer.entries.is_empty() }
+
   @file.check_in_place(@folder)
   @file = data_file.open(@folder, contents.head.manifest)
   @writer = log.open(@folder, contents.head.generation, contents.size)
+
   @cache = Cache.new()
   @checkpoint_number = @next_number
   @unchecked_reads.clear()
   @checked_entries = proof_only(0)
-  @rebuild(contents, suspects)
 }
 
 pub fn Engine.checkpoint(edit self) {

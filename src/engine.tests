@@ -2,6 +2,7 @@ import system { FakeDisk }
 import unix { FakeStderr }
 import ./frames
 import ./helpers { patch, span }
+import ./page { AuditFailed }
 
 with Fs, Disk, FileInfo, FileControl = FakeDisk.new(), Stderr = FakeStderr.new()
 

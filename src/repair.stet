@@ -119,6 +119,9 @@ pub fn Replay.listed(self, earlier: [Dropped]) -> List<Dropped> {
   earlier.filter(order => not @settled.has(order.number)) + @dropped
 }
 
+// Returns how many entries were kept just as they were logged.
+pub fn Replay.replayed(self) -> Size { @next_number - @first_number - @adjusted - @dropped.size }
+
 pub fn Replay.into_cache(take self) -> Cache { take @clean }
 
 // What becomes of an entry. It's replayed if it read no wrong byte, and otherwise a Retry decides.

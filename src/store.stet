@@ -57,10 +57,10 @@ pub fn find(path: Path) -> StoreFolder {
 }
 
 // A store as its last process left it. Other processes are kept out until `lock` is dropped.
-pub data Opened { folder: StoreFolder, lock: io.Lock, contents: log.Contents, file: DataFile }
+pub data Opened { lock: io.Lock, contents: log.Contents, file: DataFile }
 
 // Changes nothing, except to clear away a killed process's temporary files.
-pub fn open(take folder: StoreFolder) -> Opened {
+pub fn open(folder: StoreFolder) -> Opened {
   claim if succeeds {
     last log.parse returned parsed and identical(result.contents, parsed)
   }
@@ -70,5 +70,12 @@ pub fn open(take folder: StoreFolder) -> Opened {
   contents = log.parse(log.read(folder))
   file = data_file.open(folder, contents.head.manifest)
 
-  Opened { folder, lock, contents, file }
+  Opened { lock, contents, file }
+}
+
+// Opens the log that `open` found, for a command that will save a recovery.
+pub fn open_writer(folder: StoreFolder, contents: log.Contents) -> log.Writer {
+  // A killed process may have replaced the log without making its name durable.
+  folder.held.sync()
+  log.open(folder, contents.head.generation, contents.size)
 }

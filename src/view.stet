@@ -5,9 +5,9 @@
 // right, as when the disk has lost a write, so its orders are replayed in memory.
 import io
 import ./data_file { DataFile }
-import ./engine { Limits }
 import ./log { Dropped }
 import ./page { Page, PageNumber }
+import ./recovery
 import ./repair
 import ./store
 
@@ -22,31 +22,30 @@ pub type View {
 
 pub fn open(path: Path) -> View {
   claim if succeeds { repair.replay returned _ }
-  claim before engine.recover(opened, _) {
-    opened.contents.is_bare or DataFile.has_unexpected_page returned false
+  claim before recovery.recover(_, found, _, _) {
+    found.is_bare or DataFile.has_unexpected_page returned false
   }
 
-  claim never uses data_file.DataFile.save except [engine.recover]
-  claim never uses log.replace except [engine.recover]
+  claim never uses data_file.DataFile.save except [recovery.recover]
+  claim never uses log.replace except [recovery.recover]
 
-  opened = store.open(store.find(path))
-  head = opened.contents.head
-  if opened.contents.is_bare or not opened.file.has_unexpected_page(head.saved_pages) {
-    recovered = engine.recover(opened, Limits {})
-    dropped = recovered.dropped_orders()
-    (lock, file) = recovered.into_file()
-    return View { _lock: lock, file, dropped }
+  folder = store.find(path)
+  opened = store.open(folder)
+  var file = take opened.file
+  contents = opened.contents
+  if not contents.is_bare and file.has_unexpected_page(contents.head.saved_pages) {
+    recovery.Recovered { replay, listed } = recovery.preview(contents, file)
+    return View {
+      _lock: take opened.lock,
+      file,
+      replayed: replay.into_cache().pages,
+      dropped: listed,
+    }
   }
 
-  opened.file.check_interrupted(head.overwritten)
-  replay = repair.replay(opened.contents, opened.file)
-  dropped = replay.listed(head.dropped)
-  View {
-    _lock: take opened.lock,
-    file: take opened.file,
-    replayed: replay.into_cache().pages,
-    dropped,
-  }
+  var writer = store.open_writer(folder, contents)
+  recovered = recovery.recover(folder, contents, edit file, edit writer)
+  View { _lock: take opened.lock, file, dropped: recovered.listed }
 }
 
 // Lets go of the store.
