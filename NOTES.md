@@ -62,7 +62,7 @@
   that they change last. If dropped orders of the same repair had written to that byte's region, the
   line names the latest, even if the byte itself was a stray one. It never names an adjusted one.
 - If a dropped order ran `show` or `read` steps, its line ends with `; showed` and the values from its
-  `committed` line. One that an older program had already listed keeps the line that it had.
+  `committed` line.
 - A reentered order runs on today's pages under a new number, and decides each `if` afresh. If it's
   refused, it stays listed. Reentering or dismissing a number that isn't listed prints `skipped`. A
   dismissal uses up a number.
@@ -83,4 +83,3 @@
   size. A page that's damaged, or isn't the one last saved, is reported when it's read. That's the only
   way that an older copy of either file shows, so an older log whose pages are still those in the data
   file (as when both files are put back together) passes for a normal history.
-- A store from before the log described the data file is taken as it's found, once, when it's opened.

@@ -42,7 +42,7 @@ pub fn create(folder: StoreFolder, page_count: PageCount) {
   })
 }
 
-// The log of an older release has no manifest, so then the file is taken as it's found.
+// `expected` is none for a format 1 log, and then the file is taken as it's found.
 pub fn open(folder: StoreFolder, expected: Manifest?) -> DataFile {
   claim if succeeds and expected is some(manifest) {
     result.manifest == manifest

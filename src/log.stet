@@ -3,6 +3,8 @@
 // Its first frame is a Head. While a checkpoint is being copied to the data file, a frame follows
 // for each page. Those are saved all at once, by replacing the file. Each later frame is a batch of
 // entries, which were synced together.
+//
+// README.md explains formats 1 to 4 under "Old formats", and saved/ records each under its number.
 import bytes { Bytes }
 import io
 import ./address { Patch, RegionId }
@@ -17,9 +19,11 @@ pub data Head {
   saved_pages: List<PageNumber> = [],  // the pages whose frames follow
   dropped: List<Dropped> = [],         // the orders that need reentering, oldest first
   manifest: Manifest? = none,          // the data file, once `saved_pages` have been copied to it
-  // The fingerprint that each of `saved_pages` had before. An older release's log has none.
+  // The fingerprint that each of `saved_pages` had before. It's new in format 4.
   overwritten: Map<PageNumber, u32> = Map(),
 }
+
+pub fn Head.is_format_1(self) -> Bool { @manifest is none }
 
 // A transaction that a repair undid. `region` has the wrong byte that's blamed, and `after` is the
 // dropped transaction that had written to that region, if one had.

@@ -109,7 +109,8 @@ fn save(
   if not replay.clean.audit().is_empty() { fail AuditFailed {} }
   if contents.has_unreadable_end { warn_of_loss(replay.next_number) }
 
-  if not contents.is_bare or contents.head.manifest is none {
+  // A bare log has nothing to save, unless it has yet to get the manifest from `data_file.open`.
+  if not contents.is_bare or contents.head.is_format_1() {
     writer = checkpoint.save(folder, edit file, replay.clean, replay.next_number, listed, writer)
   }
 }
