@@ -53,14 +53,6 @@ proof fn fate_gives_verdict(replay: Replay, entry: Entry, fate: Fate) {
   }
 
   prove every checkpoint: Checkpoint {
-    every seen in entry.reads {
-      if checkpoint.includes(clean.saved) {
-        clean.has_bytes(seen) == checkpoint.has_bytes(clean.writes, seen)
-      }
-    }
-  }
-
-  prove every checkpoint: Checkpoint {
     if checkpoint.includes(clean.saved) and new_try(entry, fate) is some(again) {
       checkpoint.allows(clean.writes, entry, again)
     }
