@@ -67,7 +67,8 @@ pub fn dump(folder: Path) -> u8 {
 
 // Prints each aligned number in the page that isn't 0.
 fn print_numbers(number: PageNumber, saved: Page) {
-  for offset in 0..usable_size by number_size {
+  for index in 0..usable_size / number_size {
+    offset = index * number_size
     value = number_in(saved.image[offset..offset + number_size])
     if value != 0 { Console.print("{number}:{offset} = {value}") }
   }
