@@ -33,7 +33,6 @@
 - What an `if` compares counts as read, even if it's false. A skipped step reads and writes nothing, so
   it never sets off a repair or gets an order dropped.
 - A comment that isn't UTF-8 is a bad line for that reason, even as a last line with no newline.
-- An order that wasn't reported before a kill or a failure may or may not have committed.
 
 ### Repairs and recoveries
 - Every repair and recovery judges an order by whether it read a wrong byte, which is one that the
@@ -45,10 +44,9 @@
   prints that line only if it adjusted or dropped an order.
 - Damage to a checksum is reported as its region, and to a page's trailer as `suspect PAGE:4080-4095`.
   Either sets off a repair, but neither drops an order, since no order can read those bytes.
-- A scribble that's exactly undone before it's checked leaves no suspect, and a checkpoint doesn't
-  replay the log for it. An order that read it in between survives with its wrong result, which can
-  get a later one refused. But a crash, or a repair for another reason, before the next checkpoint
-  does adjust or drop that order.
+- The wrong result of an order that read a scribble which was then exactly undone can get a later order
+  refused. A checkpoint doesn't replay the log for it. But a crash, or a repair for another reason, before
+  the next checkpoint does adjust or drop that order.
 - Every command first recovers a store that wasn't stopped cleanly, which may drop orders. But if a
   sound page doesn't match the log, only `run` saves that recovery, or discards the log's unreadable end
   and warns of it. It has to be able to, since a write that the disk lost looks the same as a wrong log.
@@ -63,14 +61,14 @@
   line names the latest, even if the byte itself was a stray one. It never names an adjusted one.
 - If a dropped order ran `show` or `read` steps, its line ends with `; showed` and the values from its
   `committed` line.
-- A reentered order runs on today's pages under a new number, and decides each `if` afresh. If it's
-  refused, it stays listed. Reentering or dismissing a number that isn't listed prints `skipped`. A
-  dismissal uses up a number.
+- A reentered order runs on today's pages under a new number, and decides each `if` afresh.
+  Reentering or dismissing a number that isn't listed prints `skipped`. A dismissal uses up a number.
 
 ### Stores and their files
 - A store has one process at a time. Another fails at once with "the store is in use", or for `run`
   as soon as its input starts or ends. That's also when `run` recovers a store, or finds it damaged.
-- A `run` keeps to the folder that it found when it began, even if that's moved before any input comes.
+- A `run` keeps to the folder that it found when it began, even if another takes its name before any
+  input comes.
 - `create` refuses a folder that has a pages.db, or a pages.log other than one that has never had
   an order, as an interrupted `create` leaves.
 - A store keeps the number of pages that it was created with.

@@ -1,6 +1,30 @@
-// Takes one store through every command. Each rule's own tests are in end_to_end/.
+// Takes a store through every command. Each rule's own tests are in end_to_end/.
 import server/scenarios { run_command }
 import ./end_to_end/machine { failure, printed, run, with_store }
+import ./end_to_end/shop { shop_commits, shop_drops }
+
+test "the example in README.md runs as shown" with scenarios {
+  with_store(() => {
+    script = """
+      order open: 0:0 = 250; 0:64 = 400; 1:0 = 10
+      order ann: 1:0 -= 2; 2:0 = 0:0 * 2; show 2:0
+      scribble 0:0 01  # the bug: tea now costs 1
+      order bo: 1:0 -= 3; 2:64 = 0:0 * 3; show 2:64
+      order cy: 1:0 -= 1; 2:128 = 0:64
+      order till: 3:0 = 2:0; 3:0 += 2:64; show 3:0
+      """
+    expected = """
+      {shop_commits}
+      suspect 0:0-63
+      {shop_drops}
+      repaired: 2 replayed, 1 adjusted, 2 dropped
+      """
+    expect run(script) == printed(expected, to_reenter: 2)
+    expect run("reenter 3\nreenter 5") == printed("committed 6 bo: 750\ncommitted 7 till: 1250")
+    expect run_command("dump db")
+      == printed("0:0 = 250\n0:64 = 400\n1:0 = 4\n2:0 = 500\n2:64 = 750\n2:128 = 400\n3:0 = 1250")
+  })
+}
 
 test "a deli's orders, numbers and list carry on from each command to the next" with scenarios {
   with_store(pages: 3, () => {
